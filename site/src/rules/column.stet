@@ -57,6 +57,13 @@ pub fn Column.clear_lane(edit self, lane: Int) {
   @gates.retain(gate => not gate.touches(lane))
 }
 
+// The column without the gates that reach past the given number of lanes.
+pub fn Column.within(self, lanes: Int) -> Column {
+  claim result.gates == @gates.filter(gate => gate.high < lanes)
+
+  Column { gates: @gates.filter(gate => gate.high < lanes) }
+}
+
 pub fn Column.next_bar(self, bar: [Int]) -> List<Int> {
   require @fits(bar.size)
   claim result == through_gates(bar, @gates)

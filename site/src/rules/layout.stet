@@ -1,0 +1,140 @@
+// A layout is the lanes and their columns of gates. Each column turns one bar into the next.
+import ./column { Column, Gate, max_lanes, through_gates }
+
+pub const min_lanes = 2
+
+// The longest of the classic layouts, a bubble sort of twelve lanes, takes 21 columns.
+pub const max_columns = 24
+
+pub type LaneCount = Int where min_lanes <= it <= max_lanes
+
+pub type Layout { pub readonly lanes: LaneCount, pub readonly columns: List<Column> }
+  claim @columns.size <= max_columns
+  claim every column in @columns { column.fits(@lanes) }
+
+pub fn Layout.new(lanes: LaneCount) -> Layout { Layout { lanes, columns: [] } }
+
+pub fn Layout.gate_count(self) -> Int { @columns.sum(column => column.gates.size) }
+
+pub fn Layout.is_full(self) -> Bool { @columns.size == max_columns }
+
+pub fn Layout.gate_at(self, column: Int, lane: Int) -> Gate? {
+  (try @columns.get(column)).gate_at(lane)
+}
+
+// Adds a gate to a column, or to a new one if `at` is just past the last. Returns false if there's
+// no such place, or if one of the gate's lanes is taken there.
+pub fn Layout.place(edit self, at: Int, gate: Gate) -> Bool {
+  claim if result { @columns[at].gates.has(gate) } else { identical(self, old self) }
+  claim @lanes == old @lanes
+
+  if gate.high >= @lanes or not 0 <= at <= @columns.size or at == max_columns { return false }
+  if at < @columns.size { return @columns[at].add(gate) }
+
+  var column = Column()
+  _ = column.add(gate)
+  @columns.push(column)
+  true
+}
+
+// Adds a gate after every gate that uses one of its lanes, and as early as that allows.
+pub fn Layout.append(edit self, gate: Gate) -> Bool {
+  claim @lanes == old @lanes
+
+  @place(@first_open_column(gate), gate)
+}
+
+pub fn Layout.first_open_column(self, gate: Gate) -> Int {
+  last_used = @columns.find_last_where(
+    column => not column.is_free(gate.low) or not column.is_free(gate.high)
+  )
+  (last_used else -1) + 1
+}
+
+pub fn Layout.remove_gate(edit self, at: Int, lane: Int) {
+  claim @lanes == old @lanes
+
+  if 0 <= at < @columns.size { @columns[at].clear_lane(lane) }
+}
+
+pub fn Layout.insert_column(edit self, at: Int) {
+  claim @lanes == old @lanes
+
+  if 0 <= at <= @columns.size and not @is_full() { @columns.insert(at, Column()) }
+}
+
+pub fn Layout.remove_column(edit self, at: Int) {
+  claim @lanes == old @lanes
+
+  if 0 <= at < @columns.size { _ = @columns.remove(at) }
+}
+
+// Lanes come and go at the top. A gate goes with its lane, and so does a column that this empties.
+pub fn Layout.with_lanes(self, lanes: LaneCount) -> Layout {
+  claim result.lanes == lanes
+
+  var columns = List<Column>()
+  for column in @columns {
+    kept = column.within(lanes)
+    if column.gates.is_empty() or not kept.gates.is_empty() { columns.push(kept) }
+  }
+
+  Layout { lanes, columns }
+}
+
+// The tune itself, and then the bar that each column makes of the one before.
+pub fn Layout.bars(self, tune: [Int]) -> List<List<Int>> {
+  require tune.size == @lanes
+  claim result.size == @columns.size + 1
+  claim every at in 0..result.size { result[at] == through_columns(tune, @columns[..at]) }
+
+  // Every bar contains exactly the same pieces of glass.
+  claim every bar in result { is_permutation(bar, tune) }
+
+  var bar: List<Int> = tune
+  var bars: List<List<Int>> = [bar]
+  for at, column in @columns {
+    invariant bar == through_columns(tune, @columns[..at]) and is_permutation(bar, tune)
+
+    bar = column.next_bar(bar)
+    bars.push(bar)
+  }
+
+  bars
+}
+
+pub fn Layout.last_bar(self, tune: [Int]) -> List<Int> {
+  require tune.size == @lanes
+  claim result == through_columns(tune, @columns)
+
+  @bars(tune)[@columns.size]
+}
+
+pub fn Layout.sorts(self, tune: [Int]) -> Bool {
+  require tune.size == @lanes
+  claim result == rises(through_columns(tune, @columns))
+
+  is_rising(@last_bar(tune))
+}
+
+// Two pieces of one color are in order either way round.
+pub fn is_rising(bar: [Int]) -> Bool {
+  claim result == rises(bar)
+
+  for lane in 1..bar.size {
+    if bar[lane - 1] > bar[lane] { return false }
+  }
+
+  true
+}
+
+pub spec fn rises(bar: [Int]) -> Bool {
+  every lane in 1..bar.size { bar[lane - 1] <= bar[lane] }
+}
+
+pub spec fn through_columns(tune: [Int], columns: [Column]) -> [Int] {
+  claim result.size == tune.size
+
+  last = columns.last() else return tune
+  through_gates(through_columns(tune, columns[..columns.size - 1]), last.gates)
+}
