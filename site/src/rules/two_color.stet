@@ -22,6 +22,7 @@ pub fn tune(lanes: LaneCount, number: Int) -> List<Int> {
   var pieces = List<Int>(), digits = number
   for lane in 0..lanes {
     invariant pieces + numbered(digits, lanes - lane, lanes) == numbered(number, lanes, lanes)
+
     pieces.push(if digits % 2 == 0 { green } else { lanes })
     digits /= 2
   }
@@ -39,7 +40,9 @@ pub spec fn numbered(number: Int, size: Int, white: Int) -> [Int] {
 }
 
 pub spec fn sorts_two_colors(columns: [Column], lanes: Int) -> Bool {
-  every number in 0..2.power(lanes) { rises(through_columns(numbered(number, lanes, lanes), columns)) }
+  every number in 0..2.power(lanes) {
+    rises(through_columns(numbered(number, lanes, lanes), columns))
+  }
 }
 
 // Columns that sort every two-color tune sort any tune at all.
@@ -76,7 +79,8 @@ proof fn bleached_tune_has_a_number(bar: [Int], cut: Int, white: Int) {
 // It makes no difference whether the glass is bleached before the columns or after them.
 pub proof fn columns_ignore_bleach(columns: [Column], bar: [Int], cut: Int, white: Int) {
   require white >= green
-  claim through_columns(bleached(bar, cut, white), columns) == bleached(through_columns(bar, columns), cut, white)
+  claim through_columns(bleached(bar, cut, white), columns)
+    == bleached(through_columns(bar, columns), cut, white)
 
   if columns.last() is some(last) {
     columns_ignore_bleach(columns[..columns.size - 1], bar, cut, white)
@@ -86,7 +90,8 @@ pub proof fn columns_ignore_bleach(columns: [Column], bar: [Int], cut: Int, whit
 
 proof fn gates_ignore_bleach(gates: [Gate], bar: [Int], cut: Int, white: Int) {
   require white >= green
-  claim through_gates(bleached(bar, cut, white), gates) == bleached(through_gates(bar, gates), cut, white)
+  claim through_gates(bleached(bar, cut, white), gates)
+    == bleached(through_gates(bar, gates), cut, white)
 
   if gates.last() is some(last) {
     gates_ignore_bleach(gates[..gates.size - 1], bar, cut, white)
@@ -96,5 +101,6 @@ proof fn gates_ignore_bleach(gates: [Gate], bar: [Int], cut: Int, white: Int) {
 
 proof fn gate_ignores_bleach(gate: Gate, bar: [Int], cut: Int, white: Int) {
   require white >= green
-  claim through_gate(bleached(bar, cut, white), gate) == bleached(through_gate(bar, gate), cut, white)
+  claim through_gate(bleached(bar, cut, white), gate)
+    == bleached(through_gate(bar, gate), cut, white)
 }
