@@ -20,6 +20,10 @@ pub fn gate_between(a: Lane, b: Lane) -> Gate? {
 
 pub fn Gate.touches(self, lane: Int) -> Bool { lane == @low or lane == @high }
 
+pub fn Gate.other_end(self, lane: Int) -> Lane {
+  if lane == @low { @high } else { @low }
+}
+
 pub fn Gate.swaps(self, bar: [Int]) -> Bool { bar[@low] > bar[@high] }
 
 pub type Column { pub readonly gates: List<Gate> }
@@ -35,6 +39,11 @@ spec fn are_apart(a: Gate, b: Gate) -> Bool {
 pub fn Column.new() -> Column { Column { gates: [] } }
 
 pub fn Column.gate_at(self, lane: Int) -> Gate? { @gates.first_where(gate => gate.touches(lane)) }
+
+// The gate that moves the bar's piece out of this lane, if any does.
+pub fn Column.swapping_gate(self, bar: [Int], lane: Int) -> Gate? {
+  @gates.first_where(gate => gate.touches(lane) and gate.swaps(bar))
+}
 
 pub fn Column.is_free(self, lane: Int) -> Bool { @gates.all(gate => not gate.touches(lane)) }
 

@@ -1,0 +1,78 @@
+.board {
+  --lane: clamp(34px, calc(376px / var(--lanes)), 64px);
+  --glass: min(calc(var(--lane) * 0.8), 38px);
+  display: flex;
+  overflow-x: auto;
+  padding: 0.5rem 1rem;
+  user-select: none;
+}
+
+.stage {
+  flex: 1 0 max(calc(var(--tracks) * 13px + 30px + var(--glass)), 92px);
+  max-width: 190px;
+}
+
+.stage.first { flex: 0 0 92px }
+
+.stage > header {
+  display: grid;
+  place-items: center;
+  height: 2rem;
+  color: var(--pool-muted);
+  font-size: 0.8rem;
+}
+
+.lanes {
+  display: flex;
+  height: calc(var(--lane) * var(--lanes));
+}
+
+.lane-numbers, .bar {
+  display: flex;
+  flex-direction: column-reverse;
+  margin: 0;
+  padding: 0;
+  list-style: none;
+}
+
+.lane-numbers { flex: 1; color: var(--pool-muted); font-size: 0.75rem }
+.lane-numbers > span, .bar > li { display: grid; align-items: center; height: var(--lane); margin: 0 }
+
+.gates { position: relative; flex: 1 }
+
+.trails { position: absolute; inset: 0; width: 100%; height: 100%; overflow: visible }
+
+.trails path {
+  fill: none;
+  stroke: var(--tint);
+  stroke-width: 3px;
+  stroke-linecap: round;
+  vector-effect: non-scaling-stroke;
+  opacity: 0.42;
+}
+
+.gate {
+  --metal: var(--rope);
+  position: absolute;
+  width: 2px;
+  translate: -50%;
+  background: var(--metal);
+  pointer-events: none;
+}
+
+.gate::before, .gate::after {
+  content: "";
+  position: absolute;
+  left: 50%;
+  width: 11px;
+  height: 11px;
+  border: 2px solid var(--metal);
+  border-radius: 50%;
+  background: var(--pool);
+  translate: -50% -50%;
+}
+
+.gate::before { top: 0 }
+.gate::after { top: 100% }
+.gate.swapping { --metal: var(--brass) }
+.gate.swapping::before, .gate.swapping::after { background: var(--metal) }

@@ -1,0 +1,38 @@
+// Where things go on the board. Positions are percentages of a column's box, from its top left.
+import ./rules/column { Column, Gate }
+
+// Lane 0 is at the bottom, so that deep glass sinks and a sorted bar rises.
+pub fn lane_y(lane: Int, lanes: Int) -> F64 { 100.0 - (F64(lane) + 0.5) * 100.0 / F64(lanes) }
+
+// Gates that would overlap stand side by side, on separate tracks.
+pub data Tracks { gates: List<List<Gate>> }
+
+pub fn Tracks.of(column: Column) -> Tracks {
+  var tracks = List<List<Gate>>()
+  for gate in column.gates.sorted_by(it => it.low) {
+    if tracks.find_where(track => track.all(other => other.high < gate.low)) is some(at) {
+      tracks[at].push(gate)
+    } else {
+      tracks.push([gate])
+    }
+  }
+
+  Tracks { gates: tracks }
+}
+
+pub fn Tracks.count(self) -> Int { max(@gates.size, 1) }
+
+pub fn Tracks.x(self, gate: Gate) -> F64 {
+  track = @gates.find_where(it => it.has(gate)) else panic("each gate of the column has a track")
+  15.0 + 70.0 * (F64(track) + 0.5) / F64(@count())
+}
+
+// The trail of the piece that enters a column in this lane, as an SVG path.
+pub fn trail(column: Column, bar: [Int], lane: Int) -> Text {
+  from = lane_y(lane, bar.size).to_fixed(2)
+  gate = column.swapping_gate(bar, lane) else return "M 0 {from} H 100"
+  to = lane_y(gate.other_end(lane), bar.size).to_fixed(2)
+  x = Tracks.of(column).x(gate).round()
+  reach = min(x, 100.0 - x)
+  "M 0 {from} H {x - reach} C {x} {from} {x} {to} {x + reach} {to} H 100"
+}

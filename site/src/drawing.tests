@@ -1,0 +1,21 @@
+import ./rules/column { Lane }
+import ./rules/samples { any_layout, layout_of }
+
+expect lane_y(0, 4) == 87.5 and lane_y(3, 4) == 12.5
+
+test "gates share a track only if they don't overlap" (pairs: List<(Lane, Lane)>) {
+  for column in any_layout(12, pairs).columns {
+    tracks = Tracks.of(column)
+    for a in column.gates {
+      for b in column.gates {
+        if a != b and tracks.x(a) == tracks.x(b) { expect a.high < b.low or b.high < a.low }
+      }
+    }
+  }
+}
+
+test "a trail changes lanes only where its gate swaps" {
+  column = layout_of(4, [[(0, 1), (2, 3)]]).columns[0]
+  expect trail(column, [2, 1, 3, 4], 0) == "M 0 87.50 H 0 C 50 87.50 50 62.50 100 62.50 H 100"
+  expect trail(column, [2, 1, 3, 4], 2) == "M 0 37.50 H 100"
+}

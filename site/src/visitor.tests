@@ -1,0 +1,17 @@
+// Helpers that the page tests share.
+import test_tabs { BrowserTab, css }
+
+// The pieces of a bar, from the bottom lane up.
+pub fn bar(tab: BrowserTab, at: Int) -> Text { tab.texts(css("#bar-{at} .glass")).join(" ") }
+
+// The lanes of each gate that's drawn in a column, from the bottom up.
+pub fn gates(tab: BrowserTab, column: Int, kind: Str = ".gate") -> Text {
+  count = tab.count(css("#column-{column} .gate"))
+  var found = List<Text>()
+  for place in 1..=count {
+    target = css("#column-{column} {kind}:nth-child({place} of .gate)")
+    if tab.count(target) == 1 { found.push(tab.attribute(target, "data-lanes") else "?") }
+  }
+
+  found.sorted().join(" ")
+}
