@@ -12,10 +12,7 @@
   --rope: #a8916d;
   --brass: #f2c06b;
   --coral: #ff8f73;
-  background: var(--sand);
 }
-
-body { background: none }
 
 /* An element with this class sets --pale, from 0 for deep green to 1 for white. */
 .tinted {
@@ -26,7 +23,7 @@ body { background: none }
   );
 }
 
-.page { min-height: 100dvh; color: var(--ink) }
+.page { min-height: 100dvh; background: var(--sand); color: var(--ink) }
 .masthead, main { max-width: 90rem; margin: 0 auto; padding: 1rem 1.5rem }
 .masthead h1 { margin: 0; font-size: 2.1rem; font-weight: 500; font-style: italic }
 .masthead p { margin: 0 }
@@ -38,3 +35,6 @@ body { background: none }
   color: #e6f4f1;
   box-shadow: 0 10px 30px -12px #3d2c1080;
 }
+
+.hint { margin: 0; padding: 0.25rem 1.25rem 0.8rem; color: var(--pool-muted); font-size: 0.85rem }
+.hint.refused { color: var(--coral) }

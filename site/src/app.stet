@@ -1,13 +1,21 @@
+import widgets/tooltips
 import ./board { Board }
+import ./pegs
+import ./toolbar { Toolbar }
 
 view Page() {
-  <div class="page light">
+  <div class="page light" on.keydown.escape={pegs.cancel()}>
     <header class="masthead">
       <h1>"Sea Glass Sorting Song"</h1>
       <p>"Place gates between the lanes, and hear a jumbled tune settle into a rising scale."</p>
     </header>
     <main>
-      <div class="pool dark"><Board/></div>
+      <Toolbar/>
+      <div class="pool dark">
+        <Board/>
+        <p class="hint" class.refused={pegs.refusal is not none} role="status">{pegs.hint}</p>
+      </div>
     </main>
+    <tooltips.Tooltips/>
   </div>
 }

@@ -6,8 +6,8 @@ with test_tabs
 test "the first screen shows a tune, and each bar that its gates make of it" {
   tab = open_tab("/")
   expect bar(tab, 0) == "8 7 5 3 6 1 4 2"
-  expect gates(tab, 1) == "1-3 2-4 5-7 6-8"
-  expect gates(tab, 1, kind: ".swapping") == "1-3 2-4 5-7"
+  expect gates(tab, 1) == "AC BD EG FH"
+  expect gates(tab, 1, kind: ".swapping") == "AC BD EG"
   expect bar(tab, 1) == "5 3 8 7 4 1 6 2"
   expect bar(tab, 2) == "4 1 6 2 5 3 8 7"
   expect bar(tab, 6) == "1 2 3 4 5 6 7 8"

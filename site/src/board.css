@@ -14,6 +14,9 @@
 
 .stage.first { flex: 0 0 92px }
 
+.stage.spare { flex-basis: 52px; flex-grow: 0.4 }
+.spare .trails { mask: linear-gradient(to right, #000, transparent) }
+
 .stage > header {
   display: grid;
   place-items: center;
@@ -27,7 +30,7 @@
   height: calc(var(--lane) * var(--lanes));
 }
 
-.lane-numbers, .bar {
+.lane-names, .bar {
   display: flex;
   flex-direction: column-reverse;
   margin: 0;
@@ -35,8 +38,8 @@
   list-style: none;
 }
 
-.lane-numbers { flex: 1; color: var(--pool-muted); font-size: 0.75rem }
-.lane-numbers > span, .bar > li { display: grid; align-items: center; height: var(--lane); margin: 0 }
+.lane-names { flex: 1; color: var(--pool-muted); font-size: 0.75rem }
+.lane-names > span, .bar > li { display: grid; align-items: center; height: var(--lane); margin: 0 }
 
 .gates { position: relative; flex: 1 }
 

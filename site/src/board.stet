@@ -1,6 +1,7 @@
 // The board: the tune on the left, and then each column of gates with the bar that it makes.
-import ./drawing { Tracks, lane_y }
+import ./drawing { Tracks, lane_name, lane_y }
 import ./glass { Glass, paleness }
+import ./pegboard { Pegboard }
 import ./rules/column { Column, Gate }
 import ./studio
 
@@ -9,39 +10,46 @@ pub view Board() {
     <section class="stage first" aria-label="The tune">
       <header>"Tune"</header>
       <div class="lanes">
-        <LaneNumbers/>
+        <LaneNames/>
         <Bar at={0}/>
       </div>
     </section>
-    for at, column in studio.song.layout.columns key at { <Stage at={at} column={column}/> }
+    for at in 0..studio.open_columns { <Stage at={at}/> }
   </div>
 }
 
-view LaneNumbers() {
-  <div class="lane-numbers" aria-hidden="true">
-    for lane in 1..=studio.lanes { <span>"{lane}"</span> }
+view LaneNames() {
+  <div class="lane-names" aria-hidden="true">
+    for lane in 0..studio.lanes { <span>{lane_name(lane)}</span> }
   </div>
 }
 
-view Stage(at: Int, column: Column) {
+// The stage after the last column is a spare, which has no bar until it's given a gate.
+view Stage(at: Int) {
+  live is_spare = at == studio.song.layout.columns.size
+  live column = studio.song.layout.columns.get(at) else Column()
   live before = studio.bars[at]
-  live tracks = Tracks.of(column)
+  live tracks = Tracks.of(@column)
 
   <section
     class="stage"
+    class.spare={@is_spare}
     id="column-{at + 1}"
     aria-label="Column {at + 1}"
     style.--tracks={@tracks.count()}
   >
-    <header>"{at + 1}"</header>
+    <header>
+      if @is_spare { "New" } else { "{at + 1}" }
+    </header>
     <div class="lanes">
       <div class="gates">
-        <Trails column={column} before={@before}/>
-        for gate in column.gates key gate.low {
+        <Trails column={@column} before={@before}/>
+        <Pegboard column={at}/>
+        for gate in @column.gates key gate.low {
           <GateMark gate={gate} x={@tracks.x(gate)} class.swapping={gate.swaps(@before)}/>
         }
       </div>
-      <Bar at={at + 1}/>
+      if not @is_spare { <Bar at={at + 1}/> }
     </div>
   </section>
 }
@@ -61,7 +69,7 @@ view Trails(column: Column, before: [Int]) {
 view GateMark(gate: Gate, x: F64, ...div) {
   <div
     class="gate"
-    data-lanes="{gate.low + 1}-{gate.high + 1}"
+    data-lanes="{lane_name(gate.low)}{lane_name(gate.high)}"
     style.left="{x}%"
     style.top="{lane_y(gate.high, studio.lanes)}%"
     style.bottom="{100.0 - lane_y(gate.low, studio.lanes)}%"

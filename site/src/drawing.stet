@@ -4,6 +4,9 @@ import ./rules/column { Column, Gate }
 // Lane 0 is at the bottom, so that deep glass sinks and a sorted bar rises.
 pub fn lane_y(lane: Int, lanes: Int) -> F64 { 100.0 - (F64(lane) + 0.5) * 100.0 / F64(lanes) }
 
+// Lanes go by letters, so that they aren't mistaken for the numbered pieces.
+pub fn lane_name(lane: Int) -> Text { "ABCDEFGHIJKL"[lane..lane + 1] }
+
 // Gates that would overlap stand side by side, on separate tracks.
 pub data Tracks { gates: List<List<Gate>> }
 

@@ -15,3 +15,12 @@ pub fn gates(tab: BrowserTab, column: Int, kind: Str = ".gate") -> Text {
 
   found.sorted().join(" ")
 }
+
+// A peg is named by its lane and its column, as in "F6".
+pub fn peg(name: Str) -> Text { css("#peg-{name}") }
+
+pub fn pick(tab: BrowserTab, names: [Str]) {
+  for name in names { tab.click(peg(name)) }
+}
+
+pub fn hint(tab: BrowserTab) -> Text { tab.texts(css(".hint")).join("") }

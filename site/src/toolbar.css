@@ -1,0 +1,2 @@
+.toolbar { display: flex; flex-wrap: wrap; align-items: center; gap: 0.5rem 1rem }
+.group { display: flex; align-items: center; gap: 0.15rem }
