@@ -79,3 +79,5 @@
 .gate::after { top: 100% }
 .gate.swapping { --metal: var(--brass) }
 .gate.swapping::before, .gate.swapping::after { background: var(--metal) }
+.gate.lifted { opacity: 0.25 }
+.gate.loose { --metal: #fff3d6; box-shadow: 0 0 10px var(--brass) }

@@ -2,7 +2,8 @@
 import ./drawing { Tracks, lane_name, lane_y }
 import ./glass { Glass, paleness }
 import ./pegboard { Pegboard }
-import ./rules/column { Column, Gate }
+import ./pegs
+import ./rules/column { Column, Gate, gate_between }
 import ./studio
 
 pub view Board() {
@@ -30,6 +31,7 @@ view Stage(at: Int) {
   live column = studio.song.layout.columns.get(at) else Column()
   live before = studio.bars[at]
   live tracks = Tracks.of(@column)
+  live stretch = if pegs.stretch?.anchor.column == at { pegs.stretch } else { none }
 
   <section
     class="stage"
@@ -46,8 +48,14 @@ view Stage(at: Int) {
         <Trails column={@column} before={@before}/>
         <Pegboard column={at}/>
         for gate in @column.gates key gate.low {
-          <GateMark gate={gate} x={@tracks.x(gate)} class.swapping={gate.swaps(@before)}/>
+          <GateMark
+            gate={gate}
+            x={@tracks.x(gate)}
+            class.swapping={gate.swaps(@before)}
+            class.lifted={@stretch is some(held) and gate.touches(held.anchor.lane)}
+          />
         }
+        if @stretch is some(held) { <LooseGate stretch={held}/> }
       </div>
       if not @is_spare { <Bar at={at + 1}/> }
     </div>
@@ -64,6 +72,12 @@ view Trails(column: Column, before: [Int]) {
       />
     }
   </svg>
+}
+
+view LooseGate(stretch: pegs.Stretch) {
+  if stretch.loose_end is some(lane) and gate_between(stretch.anchor.lane, lane) is some(gate) {
+    <GateMark gate={gate} x={50.0} class="loose"/>
+  }
 }
 
 view GateMark(gate: Gate, x: F64, ...div) {

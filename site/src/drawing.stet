@@ -1,8 +1,15 @@
 // Where things go on the board. Positions are percentages of a column's box, from its top left.
-import ./rules/column { Column, Gate }
+import ./rules/column { Column, Gate, Lane }
 
 // Lane 0 is at the bottom, so that deep glass sinks and a sorted bar rises.
 pub fn lane_y(lane: Int, lanes: Int) -> F64 { 100.0 - (F64(lane) + 0.5) * 100.0 / F64(lanes) }
+
+// The lane at this height. Just above or below the board counts as the nearest lane.
+pub fn lane_at(y: F64, lanes: Int) -> Lane? {
+  place = (100.0 - y) * F64(lanes) / 100.0
+  if not -1.0 < place < F64(lanes) + 1.0 { return none }
+  Lane.of(place.floor().to_int_clamped(0, lanes - 1))
+}
 
 // Lanes go by letters, so that they aren't mistaken for the numbered pieces.
 pub fn lane_name(lane: Int) -> Text { "ABCDEFGHIJKL"[lane..lane + 1] }

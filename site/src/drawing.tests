@@ -1,7 +1,8 @@
-import ./rules/column { Lane }
 import ./rules/samples { any_layout, layout_of }
 
 expect lane_y(0, 4) == 87.5 and lane_y(3, 4) == 12.5
+expect lane_at(74.0, 4) == 1 and lane_at(76.0, 4) == 0 and lane_at(-10.0, 4) == 3
+expect lane_at(each(-30.0, 130.0), 4) is none
 
 test "gates share a track only if they don't overlap" (pairs: List<(Lane, Lane)>) {
   for column in any_layout(12, pairs).columns {

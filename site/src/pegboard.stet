@@ -1,5 +1,7 @@
 // The pegs of one column, as buttons. The Tab key stops at one peg of the whole board, and the
 // arrow keys reach the others.
+import page
+import extra/sortable/dragging
 import ./drawing { lane_name }
 import ./pegs { Peg }
 import ./studio
@@ -34,12 +36,52 @@ fn move_focus(from: Peg, event: KeyEvent) {
 }
 
 pub view Pegboard(column: Int) {
-  <div class="pegs" class.choosing={pegs.picked?.column == column}>
-    for lane in 0..studio.lanes { <PegButton peg={Peg { column, lane }}/> }
+  // The browser sends a click after a drag that ends where it began, and that isn't a press.
+  var has_dragged = false
+
+  live drag = dragging.drag<Peg>(
+    on.lift: lift(value),
+    on.follow: follow(),
+    on.drop: pegs.finish_stretch(),
+    on.cancel: pegs.cancel(),
+  )
+
+  fn hold(peg: Peg, event: PointerEvent) {
+    @has_dragged = false
+    @drag.begin(peg, event.handle)
+  }
+
+  fn lift(peg: Peg) {
+    @has_dragged = true
+    pegs.begin_stretch(peg)
+    follow()
+  }
+
+  // The loose end follows the pointer's height alone, so a drag needn't be straight.
+  fn follow() {
+    box = page.rect("#pegs-{column + 1}") else return
+    pegs.stretch_to(drawing.lane_at(100.0 * (@drag.pointer.y - box.y) / box.height, studio.lanes))
+  }
+
+  fn click(peg: Peg, event: PointerEvent) {
+    is_by_key = event.click_count == 0
+    if is_by_key or not @has_dragged { pegs.press(peg) }
+  }
+
+  <div
+    class="pegs"
+    id="pegs-{column + 1}"
+    class.choosing={pegs.picked?.column == column or pegs.stretch?.anchor.column == column}
+    on.touchmove={if @drag.is_lifted { event.prevent_default() }}
+  >
+    for lane in 0..studio.lanes {
+      peg = Peg { column, lane }
+      <PegButton peg={peg} on.pointerdown={hold(peg, event)} on.click={click(peg, event)}/>
+    }
   </div>
 }
 
-view PegButton(peg: Peg) {
+view PegButton(peg: Peg, ...button) {
   <button
     class="plain peg"
     class.taken={pegs.is_taken(peg)}
@@ -47,8 +89,8 @@ view PegButton(peg: Peg) {
     aria-label={label_of(peg)}
     aria-pressed={pegs.picked == peg}
     tabindex={if peg == @tab_stop { 0 } else { -1 }}
-    on.click={pegs.press(peg)}
     on.focus={@last_focused = peg}
     on.keydown={move_focus(peg, event)}
+    ...
   ></button>
 }

@@ -8,6 +8,11 @@ pub data Peg { column: Int, lane: Lane }
 // The first end of a gate that's being placed.
 pub var picked: Peg? = none
 
+// A gate that's being dragged out from one peg, and the lane that its loose end is over.
+pub data Stretch { anchor: Peg, loose_end: Lane? }
+
+pub var stretch: Stretch? = none
+
 // Why the last attempt to place a gate didn't work.
 pub var refusal: Text? = none
 
@@ -15,8 +20,9 @@ pub live hint = describe_next_step()
 
 fn describe_next_step() -> Text {
   if @refusal is some(refusal) { return refusal }
+  if @stretch is not none { return "Let go on a free peg in this column." }
   peg = @picked
-    else return "Pick two pegs in one column to place a gate. Pick a gate’s end to remove it."
+    else return "Pick two pegs in one column, or drag between them, to place a gate. Pick a gate’s end to remove it."
 
   "Now pick another peg in column {peg.column + 1}, to join it to lane {lane_name(peg.lane)}."
 }
@@ -30,6 +36,7 @@ task forget_on_change {
 
 pub fn cancel() {
   @picked = none
+  @stretch = none
   @refusal = none
 }
 
@@ -44,10 +51,31 @@ pub fn press(peg: Peg) {
 
 pub fn is_taken(peg: Peg) -> Bool { studio.song.layout.gate_at(peg.column, peg.lane) is not none }
 
-fn join(first: Peg, lane: Lane) {
-  gate = gate_between(first.lane, lane) else return
+// Dragging from a free peg starts a new gate, and dragging a gate's end moves that end.
+pub fn begin_stretch(peg: Peg) {
+  cancel()
+  gate = studio.song.layout.gate_at(peg.column, peg.lane)
+  lane = gate?.other_end(peg.lane) else peg.lane
+  @stretch = Stretch { anchor: Peg { ..peg, lane }, loose_end: peg.lane }
+}
+
+pub fn stretch_to(lane: Lane?) {
+  if edit @stretch is some(stretch) { stretch.loose_end = lane }
+}
+
+pub fn finish_stretch() {
+  finished = @stretch.take() else return
+  if finished.loose_end is some(lane) { join(finished.anchor, lane) }
+}
+
+// Joins the anchor to a lane, in place of any gate that the anchor had.
+fn join(anchor: Peg, lane: Lane) {
+  gate = gate_between(anchor.lane, lane) else return
+  if studio.song.layout.gate_at(anchor.column, lane) == gate { return }
+
   var layout = copy studio.song.layout
-  if layout.place(first.column, gate) {
+  layout.remove_gate(anchor.column, anchor.lane)
+  if layout.place(anchor.column, gate) {
     studio.set_layout(layout)
   } else {
     @refusal = "Lane {lane_name(lane)} already has a gate in this column, and may only use one."

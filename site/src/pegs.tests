@@ -1,4 +1,4 @@
-import test_tabs { css, open_tab }
+import test_tabs { BrowserTab, css, open_tab, wait }
 import ./visitor { bar, gates, hint, peg, pick }
 
 with test_tabs
@@ -77,4 +77,65 @@ test "the keyboard can place a gate, and stops at the board's edges" {
   expect gates(tab, 6) == "BC DE FG"
   expect tab.is_focused(peg("H7"))
   expect tab.count(css(".peg[tabindex='0']")) == 1
+}
+
+test "a mouse can place a gate and remove one, even just after a drag" {
+  tab = open_tab("/")
+  drag_and_hold(tab, "A6", "H6")
+  tab.pointer_up()
+  for name in ["F6", "G6", "B6", "A5", "C4"] { tab.click(peg(name)) }
+  expect gates(tab, 6) == "AH DE FG" and gates(tab, 4) == "DF"
+  expect hint(tab).starts_with("Pick two pegs")
+}
+
+fn drag_and_hold(tab: BrowserTab, from: Str, to: Str) {
+  tab.point_at(peg(from), 20.0, 20.0)
+  tab.pointer_down()
+  tab.point_at(peg(to), 20.0, 20.0)
+}
+
+test "dragging between pegs shows the gate, and then places it" {
+  tab = open_tab("/")
+  drag_and_hold(tab, "H6", "F6")
+  expect gates(tab, 6, kind: ".loose") == "FH"
+  tab.pointer_up()
+  expect gates(tab, 6) == "BC DE FH" and gates(tab, 6, kind: ".loose") == ""
+  expect hint(tab).starts_with("Pick two pegs")
+}
+
+test "dragging a gate's end moves it in one step, unless the lane is taken" {
+  tab = open_tab("/")
+  drag_and_hold(tab, "E6", "C6")
+  tab.pointer_up()
+  expect gates(tab, 6) == "BC DE" and hint(tab).starts_with("Lane C already has a gate")
+  drag_and_hold(tab, "E6", "A6")
+  tab.pointer_up()
+  expect gates(tab, 6) == "AD BC"
+  tab.click("Undo")
+  expect gates(tab, 6) == "BC DE" and tab.is_disabled("Undo")
+}
+
+test "a drag that's called off changes nothing" {
+  tab = open_tab("/")
+  drag_and_hold(tab, "E6", "G6")
+  match each(1, 2, 3) {
+    1 => tab.press("escape")
+    2 => tab.point_at(peg("E6"), 20.0, 20.0)
+    else => tab.point_at(css("h1"), 5.0, 5.0)
+  }
+
+  tab.pointer_up()
+  expect gates(tab, 6) == "BC DE" and tab.is_disabled("Undo")
+  expect hint(tab).starts_with("Pick two pegs")
+}
+
+test "a finger can tap two pegs, or rest on one and drag" {
+  tab = open_tab("/")
+  tab.tap(peg("F6"))
+  tab.tap(peg("G6"))
+  tab.finger_down(peg("A6"), 20.0, 20.0)
+  wait(1s)
+  tab.finger_move(peg("H6"), 20.0, 20.0)
+  tab.finger_up()
+  expect gates(tab, 6) == "AH BC DE FG"
 }

@@ -19,8 +19,9 @@ pub fn gates(tab: BrowserTab, column: Int, kind: Str = ".gate") -> Text {
 // A peg is named by its lane and its column, as in "F6".
 pub fn peg(name: Str) -> Text { css("#peg-{name}") }
 
+// This uses the keyboard, since a mouse on a peg needs Chromium, which takes seconds to start.
 pub fn pick(tab: BrowserTab, names: [Str]) {
-  for name in names { tab.click(peg(name)) }
+  for name in names { tab.press_in(peg(name), "enter") }
 }
 
 pub fn hint(tab: BrowserTab) -> Text { tab.texts(css(".hint")).join("") }
