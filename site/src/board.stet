@@ -5,6 +5,7 @@ import ./pegboard { Pegboard }
 import ./pegs
 import ./rules/column { Column, Gate, gate_between }
 import ./studio
+import ./tune_rack { TuneRack }
 
 pub view Board() {
   <div class="board" style.--lanes={studio.lanes}>
@@ -12,7 +13,7 @@ pub view Board() {
       <header>"Tune"</header>
       <div class="lanes">
         <LaneNames/>
-        <Bar at={0}/>
+        <TuneRack/>
       </div>
     </section>
     for at in 0..studio.open_columns { <Stage at={at}/> }

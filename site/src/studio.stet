@@ -1,6 +1,7 @@
 // The song that's on the board.
+import random
 import extra/undo
-import ./rules/layout { Layout, max_columns }
+import ./rules/layout { LaneCount, Layout, max_columns }
 import ./rules/song { Song }
 import ./rules/song_text
 
@@ -20,6 +21,20 @@ pub live can_undo = @history.can_undo()
 pub live can_redo = @history.can_redo()
 
 pub fn set_layout(layout: Layout) { change_to(@song.with_layout(layout)) }
+
+pub fn set_tune(tune: [Int]) { change_to(@song.with_tune(tune)) }
+
+pub fn set_lanes(count: Int) {
+  if LaneCount.of(count) is some(lanes) { change_to(@song.with_lanes(lanes)) }
+}
+
+// The new tune is never the old one, so that a shuffle always shows.
+pub fn shuffle() {
+  var dice = random.new(Random.below(1_000_000_000))
+  var tune = copy @song.tune
+  while tune == @song.tune { dice.shuffle(edit tune) }
+  set_tune(tune)
+}
 
 fn change_to(next: Song) {
   if next == @song { return }

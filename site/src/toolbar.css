@@ -1,2 +1,3 @@
 .toolbar { display: flex; flex-wrap: wrap; align-items: center; gap: 0.5rem 1rem }
 .group { display: flex; align-items: center; gap: 0.15rem }
+.piece-count { min-width: 4.2rem; text-align: center; font-weight: 500 }

@@ -1,9 +1,13 @@
 // The controls above the board.
 import icons { Icon }
+import ./rules/column { max_lanes }
+import ./rules/layout { min_lanes }
 import ./studio
 
 pub view Toolbar() {
   <div class="toolbar">
+    <PieceCount/>
+    <button class="ghost" on.click={studio.shuffle()}><Icon name={icons.shuffle}/>"Shuffle"</button>
     <div class="group" role="group" aria-label="History">
       <IconButton
         label="Undo"
@@ -18,6 +22,24 @@ pub view Toolbar() {
         on.click={studio.go_forward()}
       />
     </div>
+  </div>
+}
+
+view PieceCount() {
+  <div class="group" role="group" aria-label="Pieces of glass">
+    <IconButton
+      label="Fewer pieces"
+      icon={icons.minus}
+      disabled={studio.lanes == min_lanes}
+      on.click={studio.set_lanes(studio.lanes - 1)}
+    />
+    <output class="piece-count">"{studio.lanes} pieces"</output>
+    <IconButton
+      label="More pieces"
+      icon={icons.plus}
+      disabled={studio.lanes == max_lanes}
+      on.click={studio.set_lanes(studio.lanes + 1)}
+    />
   </div>
 }
 

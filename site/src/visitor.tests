@@ -2,7 +2,11 @@
 import test_tabs { BrowserTab, css }
 
 // The pieces of a bar, from the bottom lane up.
-pub fn bar(tab: BrowserTab, at: Int) -> Text { tab.texts(css("#bar-{at} .glass")).join(" ") }
+pub fn bar(tab: BrowserTab, at: Int) -> Text {
+  pieces = tab.texts(css("#bar-{at} .glass"))
+  is_top_down = tab.count(css("#bar-{at}.rack")) == 1
+  (if is_top_down { pieces.reversed() } else { pieces }).join(" ")
+}
 
 // The lanes of each gate that's drawn in a column, from the bottom up.
 pub fn gates(tab: BrowserTab, column: Int, kind: Str = ".gate") -> Text {
