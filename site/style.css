@@ -36,5 +36,15 @@
   box-shadow: 0 10px 30px -12px #3d2c1080;
 }
 
-.hint { margin: 0; padding: 0.25rem 1.25rem 0.8rem; color: var(--pool-muted); font-size: 0.85rem }
+.pool > footer {
+  display: flex;
+  flex-wrap: wrap;
+  justify-content: space-between;
+  gap: 0.25rem 1.5rem;
+  padding: 0.25rem 1.25rem 0.8rem;
+  color: var(--pool-muted);
+  font-size: 0.82rem;
+}
+
+.hint { flex: 1 1 20rem; margin: 0 }
 .hint.refused { color: var(--coral) }

@@ -1,6 +1,7 @@
 import widgets/tooltips
 import ./board { Board }
 import ./pegs
+import ./staff { StaffLegend }
 import ./toolbar { Toolbar }
 
 view Page() {
@@ -13,7 +14,10 @@ view Page() {
       <Toolbar/>
       <div class="pool dark">
         <Board/>
-        <p class="hint" class.refused={pegs.refusal is not none} role="status">{pegs.hint}</p>
+        <footer>
+          <p class="hint" class.refused={pegs.refusal is not none} role="status">{pegs.hint}</p>
+          <StaffLegend/>
+        </footer>
       </div>
     </main>
     <tooltips.Tooltips/>

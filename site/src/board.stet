@@ -4,6 +4,7 @@ import ./glass { Glass, paleness }
 import ./pegboard { Pegboard }
 import ./pegs
 import ./rules/column { Column, Gate, gate_between }
+import ./staff { Staff }
 import ./studio
 import ./tune_rack { TuneRack }
 
@@ -15,6 +16,7 @@ pub view Board() {
         <LaneNames/>
         <TuneRack/>
       </div>
+      <Staff at={0}/>
     </section>
     for at in 0..studio.open_columns { <Stage at={at}/> }
   </div>
@@ -60,6 +62,7 @@ view Stage(at: Int) {
       </div>
       if not @is_spare { <Bar at={at + 1}/> }
     </div>
+    if not @is_spare { <Staff at={at + 1}/> }
   </section>
 }
 
