@@ -1,8 +1,12 @@
 import widgets/tooltips
 import ./board { Board }
 import ./pegs
+import ./sound/speaker { BrowserSpeaker, Speaker }
 import ./staff { StaffLegend }
 import ./toolbar { Toolbar }
+import ./transport { Transport }
+
+with Speaker = BrowserSpeaker {}
 
 view Page() {
   <div class="page light" on.keydown.escape={pegs.cancel()}>
@@ -11,6 +15,7 @@ view Page() {
       <p>"Place gates between the lanes, and hear a jumbled tune settle into a rising scale."</p>
     </header>
     <main>
+      <Transport/>
       <Toolbar/>
       <div class="pool dark">
         <Board/>

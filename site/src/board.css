@@ -1,8 +1,10 @@
 .board {
   --lane: clamp(34px, calc(376px / var(--lanes)), 64px);
   --glass: min(calc(var(--lane) * 0.8), 38px);
+  position: relative;
   display: flex;
   overflow-x: auto;
+  scrollbar-color: #ffffff38 transparent;
   padding: 0.5rem 1rem;
   user-select: none;
 }
@@ -10,6 +12,9 @@
 .stage {
   flex: 1 0 max(calc(var(--tracks) * 13px + 30px + var(--glass)), 92px);
   max-width: 190px;
+  container-type: inline-size;
+  border-radius: 12px;
+  transition: background 0.3s;
 }
 
 .stage.first { flex: 0 0 92px }
@@ -81,3 +86,21 @@
 .gate.swapping::before, .gate.swapping::after { background: var(--metal) }
 .gate.lifted { opacity: 0.25 }
 .gate.loose { --metal: #fff3d6; box-shadow: 0 0 10px var(--brass) }
+
+/* These rules follow the song as it plays. */
+.sounding { background: #ffffff0d }
+.waiting .bar, .waiting .trails, .waiting :global(.staff > *), .arriving :global(.staff > *) { opacity: 0.16 }
+.trails, .bar { transition: opacity 0.25s }
+.sounding .gate.swapping, .arriving .gate.swapping { box-shadow: 0 0 9px 1px var(--brass) }
+
+@media (prefers-reduced-motion: no-preference) {
+  .board { scroll-behavior: smooth }
+  .arriving .bar { transition: none }
+
+  .arriving .bar > li, .sounding:not(.first) .bar > li {
+    animation: cross calc(var(--beat) * 1.8) linear, change-lane calc(var(--beat) * 1.8) cubic-bezier(0.7, 0, 0.3, 1);
+  }
+}
+
+@keyframes cross { from { translate: -100cqw 0 } }
+@keyframes change-lane { from { transform: translateY(calc(var(--drop) * var(--lane))) } }

@@ -1,16 +1,18 @@
 // The board: the tune on the left, and then each column of gates with the bar that it makes.
+import browser
 import ./drawing { Tracks, lane_name, lane_y }
 import ./glass { Glass, paleness }
 import ./pegboard { Pegboard }
 import ./pegs
+import ./player
 import ./rules/column { Column, Gate, gate_between }
 import ./staff { Staff }
 import ./studio
 import ./tune_rack { TuneRack }
 
 pub view Board() {
-  <div class="board" style.--lanes={studio.lanes}>
-    <section class="stage first" aria-label="The tune">
+  <div class="board" style.--lanes={studio.lanes} style.--beat="{player.beat_seconds}s">
+    <section class="stage first {progress_of(0)}" aria-label="The tune">
       <header>"Tune"</header>
       <div class="lanes">
         <LaneNames/>
@@ -20,6 +22,16 @@ pub view Board() {
     </section>
     for at in 0..studio.open_columns { <Stage at={at}/> }
   </div>
+}
+
+// Scrolls a long board sideways to the bar that's playing, without moving the page.
+task follow_playhead {
+  restart on player.playhead?.bar
+
+  bar = player.playhead?.bar else return
+  board = document.element(".board")
+  stage = document.query_selector(".board > :nth-child({bar + 1})")?.as<HTMLElement>() else return
+  board.scroll_to(left: stage.offset_left - board.client_width / 3)
 }
 
 view LaneNames() {
@@ -37,7 +49,7 @@ view Stage(at: Int) {
   live stretch = if pegs.stretch?.anchor.column == at { pegs.stretch } else { none }
 
   <section
-    class="stage"
+    class="stage {progress_of(at + 1)}"
     class.spare={@is_spare}
     id="column-{at + 1}"
     aria-label="Column {at + 1}"
@@ -98,9 +110,25 @@ view GateMark(gate: Gate, x: F64, ...div) {
 view Bar(at: Int) {
   <ol class="bar" id="bar-{at}" aria-label={if at == 0 { "The tune" } else { "After column {at}" }}>
     for lane, piece in studio.bars[at] key lane {
-      <li class="tinted" style.--pale={paleness(piece, studio.lanes)}>
-        <Glass piece={piece} lanes={studio.lanes}/>
+      <li style.--drop={lane - source_lane(at, lane)} on.click={player.ring(:chime(piece))}>
+        <Glass piece={piece} lanes={studio.lanes} is_ringing={player.is_at(at, lane)}/>
       </li>
     }
   </ol>
+}
+
+// The lane that a piece was in, one bar earlier.
+fn source_lane(at: Int, lane: Int) -> Int {
+  if at == 0 { return lane }
+  gate = studio.song.layout.columns[at - 1].swapping_gate(studio.bars[at - 1], lane) else return lane
+  gate.other_end(lane)
+}
+
+// While the song plays, a bar appears only when its turn comes. It slides in on the beat before.
+fn progress_of(at: Int) -> HtmlName {
+  playhead = player.playhead else return "still"
+  is_resting = playhead.beat >= studio.lanes
+  if at == playhead.bar { return "sounding" }
+  if at == playhead.bar + 1 and is_resting { return "arriving" }
+  if at < playhead.bar { "played" } else { "waiting" }
 }

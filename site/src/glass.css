@@ -37,3 +37,22 @@
 .shape-3 { --shape: 36% 26% 58% 30% / 44% 28% 64% 36%; --tilt: -5deg }
 .shape-4 { --shape: 68% 30% 48% 26% / 56% 36% 62% 32%; --tilt: 4deg }
 .shape-5 { --shape: 26% 34% 54% 46% / 26% 32% 68% 72%; --tilt: -15deg }
+
+.glass { transition: scale 0.6s ease-out }
+
+.glass::after {
+  content: "";
+  position: absolute;
+  inset: 0;
+  border-radius: var(--shape);
+  rotate: var(--tilt);
+  box-shadow: 0 0 0 2px #fff, 0 0 22px 8px oklch(from var(--tint) max(l, 0.75) c h);
+  opacity: 0;
+  transition: opacity 0.7s ease-out;
+  pointer-events: none;
+}
+
+.ringing { scale: 1.22; transition-duration: 0.05s }
+.ringing::after { opacity: 1; transition-duration: 0.05s }
+
+@media (prefers-reduced-motion: reduce) { .ringing { scale: none } }

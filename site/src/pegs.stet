@@ -1,5 +1,6 @@
 // Placing and removing gates. Each column has a peg on every lane, and a gate joins two of them.
 import ./drawing { lane_name }
+import ./player
 import ./rules/column { Lane, gate_between }
 import ./studio
 
@@ -77,6 +78,7 @@ fn join(anchor: Peg, lane: Lane) {
   layout.remove_gate(anchor.column, anchor.lane)
   if layout.place(anchor.column, gate) {
     studio.set_layout(layout)
+    player.ring(:click(gate.low))
   } else {
     @refusal = "Lane {lane_name(lane)} already has a gate in this column, and may only use one."
   }

@@ -12,6 +12,8 @@
 .slur { stroke: #bfe5df55; stroke-width: 1px }
 .note { fill: var(--tint); stroke: oklch(from var(--tint) max(l, 0.62) c h); stroke-width: 1.5px }
 .note.refrain { fill: var(--pool) }
+.note { transition: r 0.5s }
+.note.ringing { r: 7px; stroke: #fff; transition-duration: 0.05s }
 .click { fill: var(--brass); font-size: 13px; text-anchor: middle }
 
 .legend { display: flex; gap: 1rem; margin: 0; padding: 0; list-style: none }

@@ -1,5 +1,6 @@
 // One bar written out as a melody, with time running across and pitch running up.
 import ./glass { paleness }
+import ./player
 import ./sound/score { motion }
 import ./studio
 
@@ -24,6 +25,7 @@ pub view Staff(at: Int) {
       moved = motion(studio.bars, at, beat)
       <circle
         class="note tinted"
+        class.ringing={player.is_at(at, beat)}
         class.refrain={moved == :stayed}
         style.--pale={paleness(piece, studio.lanes)}
         cx="{x_of(beat)}%"

@@ -1,5 +1,6 @@
 // The controls above the board.
 import icons { Icon }
+import ./icon_button { IconButton }
 import ./rules/column { max_lanes }
 import ./rules/layout { min_lanes }
 import ./studio
@@ -41,8 +42,4 @@ view PieceCount() {
       on.click={studio.set_lanes(studio.lanes + 1)}
     />
   </div>
-}
-
-view IconButton(label: Str, icon: icons.Drawing, ...button) {
-  <button class="ghost icon" aria-label={label} data-tip={label} ...><Icon name={icon}/></button>
 }

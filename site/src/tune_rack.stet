@@ -1,6 +1,7 @@
 // The first bar, whose pieces can be dragged into any order.
 import extra/sortable { Sortable }
 import ./glass { Glass }
+import ./player
 import ./studio
 
 // The list runs down the page, and so from the top lane to the bottom one.
@@ -10,6 +11,7 @@ fn rearrange(move: sortable.Move<Int>) {
   var pieces = copy @from_top
   move.apply(edit pieces, piece => piece)
   studio.set_tune(pieces.reversed())
+  player.ring(:chime(move.id))
 }
 
 pub view TuneRack() {
@@ -21,7 +23,7 @@ pub view TuneRack() {
       label="The tune, from the top lane down"
       on.move={rearrange(value)}
     >
-      view row(piece) { <Glass piece={piece} lanes={studio.lanes}/> }
+      view row(piece) { <Glass piece={piece} lanes={studio.lanes} is_ringing={player.is_at(0, studio.song.tune.find(piece))}/> }
     </Sortable>
   </div>
 }

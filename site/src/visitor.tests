@@ -1,5 +1,8 @@
 // Helpers that the page tests share.
 import test_tabs { BrowserTab, css }
+import ./sound/score { Sound }
+import ./sound/speaker { Speaker }
+import ./sound/voices { Scale }
 
 // The pieces of a bar, from the bottom lane up.
 pub fn bar(tab: BrowserTab, at: Int) -> Text {
@@ -29,3 +32,26 @@ pub fn pick(tab: BrowserTab, names: [Str]) {
 }
 
 pub fn hint(tab: BrowserTab) -> Text { tab.texts(css(".hint")).join("") }
+
+// A speaker that makes no noise. What it was asked to play is in `Speaker.play.calls`.
+pub data SilentSpeaker {}
+
+pub SilentSpeaker is Speaker {
+  fn play(self, _sounds: [Sound], _scale: Scale, _due: F64) {}
+}
+
+// All that has been played, as in "8 7 x (5) resolution". A click is an x, and the refrain is in brackets.
+pub fn heard() -> Text {
+  Speaker.play.calls.flat_map(call => call.args.sounds.filter_map(sound => word_for(sound))).join(" ")
+}
+
+fn word_for(sound: Sound) -> Text? {
+  match sound {
+    :chime(piece) => "{piece}"
+    :refrain(piece) => "({piece})"
+    :click(_) => "x"
+    :downbeat => none
+    :resolution => "resolution"
+    :clash => "clash"
+  }
+}

@@ -1,0 +1,73 @@
+// Plays the bars that are on the board. It reads them afresh on each beat, so a change is heard at
+// once.
+import ./sound/score { Playhead, Sound }
+import ./sound/speaker { Speaker }
+import ./sound/voices { Scale }
+import ./studio
+
+// A tempo counts pairs of beats in a minute, as if each piece were an eighth note.
+pub const slowest = 60
+pub const fastest = 260
+pub type Tempo = Int where slowest <= it <= fastest
+
+pub var tempo: Tempo = 140
+pub var scale = Scale.major
+pub var is_looping = false
+pub var is_muted = false
+
+var position = Playhead {}
+
+pub live is_playing = play.running
+pub live playhead = if @is_playing { some(@position) } else { none }
+pub live beat_seconds = 30.0 / F64(@tempo)
+
+pub fn is_at(bar: Int, beat: Int?) -> Bool {
+  @playhead is some(at) and at.bar == bar and at.beat == beat
+}
+
+pub fn set_tempo(tempo: Tempo) { @tempo = tempo }
+
+pub fn set_scale(scale: Scale) { @scale = scale }
+
+pub fn toggle_looping() { @is_looping = not @is_looping }
+
+pub fn toggle_muted() { @is_muted = not @is_muted }
+
+pub fn toggle_playing() {
+  if @is_playing { stop() } else { play(0) }
+}
+
+pub fn stop() { play.stop() }
+
+pub action play(first_bar: Int) {
+  restart if running
+
+  await perform(first_bar)
+  while @is_looping { await perform(0) }
+}
+
+fn perform(first_bar: Int) {
+  var at = Playhead { bar: first_bar }
+  var due = seconds_now()
+  while at.bar < studio.bars.size {
+    @position = at
+    sound(score.sounds_at(studio.bars, at), due)
+
+    // Each beat is timed from when the last was due, so lateness doesn't add up. But a tab that was
+    // held up for longer carries on from now, and doesn't rush through the beats that it missed.
+    due = max(due + @beat_seconds, seconds_now() + @beat_seconds / 2.0)
+    await sleep(Duration.from_ms(((due - seconds_now()) * 1000.0).to_int_clamped(1, 1000)))
+    at = score.beat_after(studio.bars, at) else return
+  }
+}
+
+// Answers a touch on the board, unless that would interrupt the song.
+pub fn ring(touched: Sound) {
+  if not @is_playing { sound([touched], seconds_now()) }
+}
+
+fn sound(sounds: [Sound], due: F64) {
+  if not @is_muted and not sounds.is_empty() { Speaker.play(sounds, @scale, due) }
+}
+
+fn seconds_now() -> F64 { F64(Clock.monotonic_micros()) / 1_000_000.0 }
