@@ -1,0 +1,45 @@
+// Choosing a tune that defeats a layout, out of those that the verdict found.
+import ./layout { Layout, rises, through_columns }
+import ./two_color { bleached, green, numbered }
+import ./verdict { Verdict, is_defeat }
+
+// The first choice is the tune that changes color most often, since it makes the liveliest melody.
+// After that they come in turn.
+pub fn next(verdict: Verdict, after: Int?) -> Int? {
+  claim (result is none) == verdict.defeats.is_empty()
+  claim if result is some(number) { verdict.defeats.has(number) }
+
+  last = after else return verdict.defeats.max_by(number => (number ^ (number >> 1)).count_ones())
+  if verdict.defeats.first_where(number => number > last) is some(number) { return number }
+  verdict.defeats.first()
+}
+
+// Recolors a two-color tune with one of each piece. The deep pieces take the green lanes and the
+// pale ones take the white lanes, each in falling order.
+pub fn in_full_color(layout: Layout, number: Int) -> List<Int> {
+  claim result.size == layout.lanes
+  claim if is_defeat(layout, number) { not rises(through_columns(result, layout.columns)) }
+
+  plain = two_color.tune(layout.lanes, number)
+  greens = plain.count(piece => piece == green)
+  var tune = List<Int>(), next_deep = greens, next_pale: Int = layout.lanes
+  for lane, piece in plain {
+    invariant next_deep == greens - plain[..lane].count(it => it == green)
+    invariant next_pale - next_deep == plain.size - lane - 2 * next_deep + greens
+    invariant tune.size == lane
+      and every done in 0..lane { (tune[done] <= greens) == (plain[done] == green) }
+
+    if piece == green {
+      tune.push(next_deep)
+      next_deep -= 1
+    } else {
+      tune.push(next_pale)
+      next_pale -= 1
+    }
+  }
+
+  // Bleaching gives back the two-color tune, and can't put a sorted bar out of order.
+  prove bleached(tune, greens + 1, layout.lanes) == numbered(number, layout.lanes, layout.lanes)
+  proof two_color.columns_ignore_bleach(layout.columns, tune, greens + 1, layout.lanes)
+  tune
+}
