@@ -28,6 +28,16 @@
 .masthead h1 { margin: 0; font-size: 2.1rem; font-weight: 500; font-style: italic }
 .masthead p { margin: 0 }
 
+main { display: grid; grid-template-columns: minmax(0, 1fr) 18rem; gap: 0.9rem 1.1rem }
+
+.controls {
+  grid-column: 1 / -1;
+  display: flex;
+  flex-wrap: wrap;
+  justify-content: space-between;
+  gap: 0.5rem 1.5rem;
+}
+
 .pool {
   min-width: 0;
   border-radius: 20px;

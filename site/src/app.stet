@@ -5,6 +5,7 @@ import ./sound/speaker { BrowserSpeaker, Speaker }
 import ./staff { StaffLegend }
 import ./toolbar { Toolbar }
 import ./transport { Transport }
+import ./verdict_panel { VerdictPanel }
 
 with Speaker = BrowserSpeaker {}
 
@@ -15,16 +16,23 @@ view Page() {
       <p>"Place gates between the lanes, and hear a jumbled tune settle into a rising scale."</p>
     </header>
     <main>
-      <Transport/>
-      <Toolbar/>
-      <div class="pool dark">
-        <Board/>
-        <footer>
-          <p class="hint" class.refused={pegs.refusal is not none} role="status">{pegs.hint}</p>
-          <StaffLegend/>
-        </footer>
+      <div class="controls">
+        <Transport/>
+        <Toolbar/>
       </div>
+      <Pool/>
+      <VerdictPanel/>
     </main>
     <tooltips.Tooltips/>
+  </div>
+}
+
+view Pool() {
+  <div class="pool dark">
+    <Board/>
+    <footer>
+      <p class="hint" class.refused={pegs.refusal is not none} role="status">{pegs.hint}</p>
+      <StaffLegend/>
+    </footer>
   </div>
 }

@@ -42,8 +42,8 @@ view LaneNames() {
 
 // The stage after the last column is a spare, which has no bar until it's given a gate.
 view Stage(at: Int) {
-  live is_spare = at == studio.song.layout.columns.size
-  live column = studio.song.layout.columns.get(at) else Column()
+  live is_spare = at == studio.layout.columns.size
+  live column = studio.layout.columns.get(at) else Column()
   live before = studio.bars[at]
   live tracks = Tracks.of(@column)
   live stretch = if pegs.stretch?.anchor.column == at { pegs.stretch } else { none }
@@ -110,8 +110,8 @@ view GateMark(gate: Gate, x: F64, ...div) {
 view Bar(at: Int) {
   <ol class="bar" id="bar-{at}" aria-label={if at == 0 { "The tune" } else { "After column {at}" }}>
     for lane, piece in studio.bars[at] key lane {
-      <li style.--drop={lane - source_lane(at, lane)} on.click={player.ring(:chime(piece))}>
-        <Glass piece={piece} lanes={studio.lanes} is_ringing={player.is_at(at, lane)}/>
+      <li style.--drop={lane - source_lane(at, lane)}>
+        <Glass piece={piece} lanes={studio.lanes} is_ringing={player.is_at(at, lane)} role="presentation" on.click={player.ring(:chime(piece))}/>
       </li>
     }
   </ol>
@@ -120,7 +120,7 @@ view Bar(at: Int) {
 // The lane that a piece was in, one bar earlier.
 fn source_lane(at: Int, lane: Int) -> Int {
   if at == 0 { return lane }
-  gate = studio.song.layout.columns[at - 1].swapping_gate(studio.bars[at - 1], lane) else return lane
+  gate = studio.layout.columns[at - 1].swapping_gate(studio.bars[at - 1], lane) else return lane
   gate.other_end(lane)
 }
 

@@ -18,7 +18,7 @@ fn id_of(peg: Peg) -> HtmlName { "peg-{lane_name(peg.lane)}{peg.column + 1}" }
 
 fn label_of(peg: Peg) -> Text {
   place = "Column {peg.column + 1}, lane {lane_name(peg.lane)}"
-  gate = studio.song.layout.gate_at(peg.column, peg.lane) else return place
+  gate = studio.layout.gate_at(peg.column, peg.lane) else return place
   "{place}, gate to {lane_name(gate.other_end(peg.lane))}"
 }
 

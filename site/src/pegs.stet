@@ -50,12 +50,12 @@ pub fn press(peg: Peg) {
   }
 }
 
-pub fn is_taken(peg: Peg) -> Bool { studio.song.layout.gate_at(peg.column, peg.lane) is not none }
+pub fn is_taken(peg: Peg) -> Bool { studio.layout.gate_at(peg.column, peg.lane) is not none }
 
 // Dragging from a free peg starts a new gate, and dragging a gate's end moves that end.
 pub fn begin_stretch(peg: Peg) {
   cancel()
-  gate = studio.song.layout.gate_at(peg.column, peg.lane)
+  gate = studio.layout.gate_at(peg.column, peg.lane)
   lane = gate?.other_end(peg.lane) else peg.lane
   @stretch = Stretch { anchor: Peg { ..peg, lane }, loose_end: peg.lane }
 }
@@ -72,9 +72,9 @@ pub fn finish_stretch() {
 // Joins the anchor to a lane, in place of any gate that the anchor had.
 fn join(anchor: Peg, lane: Lane) {
   gate = gate_between(anchor.lane, lane) else return
-  if studio.song.layout.gate_at(anchor.column, lane) == gate { return }
+  if studio.layout.gate_at(anchor.column, lane) == gate { return }
 
-  var layout = copy studio.song.layout
+  var layout = copy studio.layout
   layout.remove_gate(anchor.column, anchor.lane)
   if layout.place(anchor.column, gate) {
     studio.set_layout(layout)
@@ -85,7 +85,7 @@ fn join(anchor: Peg, lane: Lane) {
 }
 
 fn remove_gate(peg: Peg) {
-  var layout = copy studio.song.layout
+  var layout = copy studio.layout
   layout.remove_gate(peg.column, peg.lane)
   studio.set_layout(layout)
 }

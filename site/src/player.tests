@@ -81,6 +81,6 @@ test "the song ends quietly if the bar that's playing is taken away" {
 test "a new gate clicks, and a piece rings when it's touched" {
   tab = open_tab("/")
   pick(tab, ["F6", "G6"])
-  tab.click(css("#bar-1 li:first-child"))
+  tab.click(css("#bar-1 li:first-child .glass"))
   expect heard() == "x 5"
 }

@@ -4,6 +4,7 @@ import extra/undo
 import ./rules/layout { LaneCount, Layout, max_columns }
 import ./rules/song { Song }
 import ./rules/song_text
+import ./rules/verdict { judge }
 
 // This layout sorts its own tune, but is one gate short of sorting them all.
 const first_song = "hgecfadb.acbdegfh.aebfcgdh.abcdefgh.cedf.bedg.bcde"
@@ -11,7 +12,9 @@ const first_song = "hgecfadb.acbdegfh.aebfcgdh.abcdefgh.cedf.bedg.bcde"
 pub var song: Song = song_text.read(first_song) else panic("the first song is valid")
 var history = undo.History<Song>.new(max_steps: 200)
 
+pub live layout = @song.layout
 pub live lanes = @song.layout.lanes
+pub live verdict = judge(@layout)
 pub live bars = @song.layout.bars(@song.tune)
 
 // The columns that can take a gate. Until the board is full, that includes a spare one at the end.

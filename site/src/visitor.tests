@@ -55,3 +55,5 @@ fn word_for(sound: Sound) -> Text? {
     :clash => "clash"
   }
 }
+
+pub fn finding(tab: BrowserTab) -> Text { tab.texts(css(".finding > *")).join(": ") }

@@ -1,0 +1,38 @@
+.verdict {
+  --tone: #a8402a;
+  display: flex;
+  flex-direction: column;
+  gap: 0.75rem;
+  padding: 1.1rem 1.2rem;
+  border-radius: 20px;
+  background: #fbf6ea;
+  box-shadow: 0 10px 30px -16px #3d2c1080;
+  transition: background 0.6s;
+}
+
+.sound { --tone: #0c6450; background: #eefaf1 }
+
+h2 {
+  display: flex;
+  align-items: center;
+  gap: 0.45rem;
+  margin: 0 0 0.25rem;
+  color: var(--tone);
+  font-size: 1.35rem;
+  font-weight: 500;
+  letter-spacing: -0.01em;
+}
+
+.finding p { margin: 0 }
+
+figure { margin: 0 }
+figure svg { display: block; width: 100%; height: auto }
+figcaption { margin-top: 0.35rem; color: #5d6a62; font-size: 0.78rem }
+.sorted { fill: #a9d3bf; transition: fill 0.6s }
+.sound .sorted { fill: #3fae8b }
+.defeats { stroke: #c8492e; stroke-width: 0.8; stroke-linecap: square }
+
+.tally { display: flex; gap: 1.5rem; margin: auto 0 0 }
+.tally div { display: flex; align-items: baseline; gap: 0.4rem }
+.tally dt { color: #5d6a62; font-size: 0.82rem; font-weight: 400 }
+.tally dd { margin: 0; font: 500 1.3rem var(--font-heading) }

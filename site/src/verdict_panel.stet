@@ -1,0 +1,56 @@
+// What the page found when it tried every two-color tune.
+import icons { Icon }
+import ./rules/patterns { fewest_gates }
+import ./shingle { Shingle }
+import ./studio
+
+live is_sound = studio.verdict.sorts_everything()
+
+fn explanation() -> Text {
+  tried = studio.verdict.tried.with_commas()
+  match studio.verdict.defeats.size {
+    0 => "All {tried} tunes of green and white come out rising, and so every other tune must too."
+    1 => "1 of the {tried} tunes of green and white comes out unsorted."
+    count => "{count.with_commas()} of the {tried} tunes of green and white come out unsorted."
+  }
+}
+
+pub view VerdictPanel() {
+  <aside class="verdict" class.sound={@is_sound} aria-label="Verdict">
+    <div class="finding" role="status">
+      <h2>
+        <Icon name={if @is_sound { icons.sparkles } else { icons.waves }}/>
+        if @is_sound { "It sorts every tune" } else { "The sea can defeat it" }
+      </h2>
+      <p>{explanation()}</p>
+    </div>
+    <Grains/>
+    <Tally/>
+  </aside>
+}
+
+view Grains() {
+  live shingle = Shingle.of(studio.lanes)
+
+  <figure>
+    <svg
+      viewBox="0 0 {@shingle.across} {@shingle.down}"
+      role="img"
+      aria-label="A grain for each two-color tune"
+    >
+      <pattern id="sorted-grain" width="1" height="1" patternUnits="userSpaceOnUse">
+        <circle class="sorted" cx="0.5" cy="0.5" r="0.34"/>
+      </pattern>
+      <rect width="100%" height="100%" fill="url(#sorted-grain)"/>
+      <path class="defeats" d={@shingle.points(studio.verdict.defeats)}/>
+    </svg>
+    <figcaption>"Each grain is one tune. Red squares come out unsorted."</figcaption>
+  </figure>
+}
+
+view Tally() {
+  <dl class="tally">
+    <div><dt>"Gates"</dt><dd>"{studio.layout.gate_count()}"</dd></div>
+    <div><dt>"Fewest that can sort"</dt><dd>"{fewest_gates(studio.lanes)}"</dd></div>
+  </dl>
+}

@@ -1,0 +1,32 @@
+import test_tabs { BrowserTab, css, open_tab }
+import ./visitor { finding, pick }
+
+with test_tabs
+
+fn red_grains(tab: BrowserTab) -> Text { tab.attribute(css(".defeats"), "d") else "" }
+
+test "the first layout is one gate short, and the right gate mends it" {
+  tab = open_tab("/")
+  expect finding(tab)
+    == "The sea can defeat it: 12 of the 256 tunes of green and white come out unsorted."
+  expect tab.texts(css(".tally dd")) == ["18", "19"]
+  pick(tab, ["F6", "G6"])
+  expect finding(tab)
+    == "It sorts every tune: All 256 tunes of green and white come out rising, and so every other tune must too."
+  expect tab.texts(css(".tally dd")) == ["19", "19"] and red_grains(tab) == ""
+  tab.click("Undo")
+  pick(tab, ["G6", "H6"])
+  expect finding(tab).starts_with("The sea can defeat it: 12 of")
+}
+
+// With only the gates AC and AB, only green-white-green goes wrong. With AC alone, so does
+// white-green-white.
+test "there's a red grain for each tune that comes out unsorted" {
+  tab = open_tab("/")
+  for _ in 0..5 { tab.click("Fewer pieces") }
+  pick(tab, ["B3"])
+  expect finding(tab).ends_with("1 of the 8 tunes of green and white comes out unsorted.")
+  expect red_grains(tab) == "M2.5 0.5h0"
+  pick(tab, ["A2"])
+  expect red_grains(tab) == "M2.5 0.5h0M1.5 1.5h0"
+}
