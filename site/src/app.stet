@@ -1,5 +1,6 @@
 import widgets/tooltips
 import ./board { Board }
+import ./outcome { Outcome }
 import ./pegs
 import ./sound/speaker { BrowserSpeaker, Speaker }
 import ./staff { StaffLegend }
@@ -29,6 +30,7 @@ view Page() {
 
 view Pool() {
   <div class="pool dark">
+    <Outcome/>
     <Board/>
     <footer>
       <p class="hint" class.refused={pegs.refusal is not none} role="status">{pegs.hint}</p>

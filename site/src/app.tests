@@ -1,4 +1,4 @@
-import test_tabs { open_tab }
+import test_tabs { open_tab, wait }
 import ./visitor { bar, gates }
 
 with test_tabs
@@ -11,4 +11,15 @@ test "the first screen shows a tune, and each bar that its gates make of it" {
   expect bar(tab, 1) == "5 3 8 7 4 1 6 2"
   expect bar(tab, 2) == "4 1 6 2 5 3 8 7"
   expect bar(tab, 6) == "1 2 3 4 5 6 7 8"
+}
+
+test "the real synthesizer plays a whole song without a fault" {
+  set_time_limit(120s)
+  tab = open_tab("/")
+  for _ in 0..5 { tab.click("Fewer pieces") }
+  tab.click("Play my tune")
+  wait(3s)
+  expect tab.is_visible("Stop")
+  wait(3s)
+  expect tab.is_visible("Play my tune") and tab.browser_messages() == []
 }

@@ -1,7 +1,6 @@
 .board {
   --lane: clamp(34px, calc(376px / var(--lanes)), 64px);
   --glass: min(calc(var(--lane) * 0.8), 38px);
-  position: relative;
   display: flex;
   overflow-x: auto;
   scrollbar-color: #ffffff38 transparent;
@@ -10,16 +9,16 @@
 }
 
 .stage {
-  flex: 1 0 max(calc(var(--tracks) * 13px + 30px + var(--glass)), 92px);
+  flex: 1 0;
   max-width: 190px;
   container-type: inline-size;
   border-radius: 12px;
   transition: background 0.3s;
 }
 
-.stage.first { flex: 0 0 92px }
+.stage.first { flex-grow: 0 }
 
-.stage.spare { flex-basis: 52px; flex-grow: 0.4 }
+.stage.spare { flex-grow: 0.4 }
 .spare .trails { mask: linear-gradient(to right, #000, transparent) }
 
 .stage > header {
@@ -45,6 +44,8 @@
 
 .lane-names { flex: 1; color: var(--pool-muted); font-size: 0.75rem }
 .lane-names > span, .bar > li { display: grid; align-items: center; height: var(--lane); margin: 0 }
+
+.astray :global(.glass)::before { outline: 2px solid var(--coral); outline-offset: 2px }
 
 .gates { position: relative; flex: 1 }
 

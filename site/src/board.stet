@@ -1,22 +1,30 @@
 // The board: the tune on the left, and then each column of gates with the bar that it makes.
-import browser
-import ./drawing { Tracks, lane_name, lane_y }
+import ./drawing { Tracks, lane_name, lane_y, stage_width }
 import ./glass { Glass, paleness }
 import ./pegboard { Pegboard }
 import ./pegs
 import ./player
 import ./rules/column { Column, Gate, gate_between }
+import ./rules/layout { is_rising }
 import ./staff { Staff }
 import ./studio
 import ./tune_rack { TuneRack }
 
+const tune_width = 96
+
 pub view Board() {
-  <div class="board" style.--lanes={studio.lanes} style.--beat="{player.beat_seconds}s">
-    <section class="stage first {progress_of(0)}" aria-label="The tune">
-      <header>"Tune"</header>
+  <div class="board" id="board" style.--lanes={studio.lanes} style.--beat="{player.beat_seconds}s">
+    <section
+      class="stage first {progress_of(0)}"
+      aria-label="The tune"
+      style.flex-basis="{tune_width}px"
+    >
+      <header>
+        if studio.challenge is none { "My tune" } else { "The sea’s tune" }
+      </header>
       <div class="lanes">
         <LaneNames/>
-        <TuneRack/>
+        if studio.challenge is none { <TuneRack/> } else { <Bar at={0}/> }
       </div>
       <Staff at={0}/>
     </section>
@@ -29,9 +37,10 @@ task follow_playhead {
   restart on player.playhead?.bar
 
   bar = player.playhead?.bar else return
-  board = document.element(".board")
-  stage = document.query_selector(".board > :nth-child({bar + 1})")?.as<HTMLElement>() else return
-  board.scroll_to(left: stage.offset_left - board.client_width / 3)
+  (window_width, _) = Window.size()
+  left_edge =
+    studio.layout.columns[..(bar - 1).clamp(0, studio.layout.columns.size)].sum(stage_width)
+  Window.scroll("board", left_edge + tune_width - window_width / 4, 0)
 }
 
 view LaneNames() {
@@ -53,7 +62,7 @@ view Stage(at: Int) {
     class.spare={@is_spare}
     id="column-{at + 1}"
     aria-label="Column {at + 1}"
-    style.--tracks={@tracks.count()}
+    style.flex-basis="{if @is_spare { 52 } else { stage_width(@column) }}px"
   >
     <header>
       if @is_spare { "New" } else { "{at + 1}" }
@@ -110,11 +119,23 @@ view GateMark(gate: Gate, x: F64, ...div) {
 view Bar(at: Int) {
   <ol class="bar" id="bar-{at}" aria-label={if at == 0 { "The tune" } else { "After column {at}" }}>
     for lane, piece in studio.bars[at] key lane {
-      <li style.--drop={lane - source_lane(at, lane)}>
-        <Glass piece={piece} lanes={studio.lanes} is_ringing={player.is_at(at, lane)} role="presentation" on.click={player.ring(:chime(piece))}/>
+      <li class.astray={is_astray(at, lane)} style.--drop={lane - source_lane(at, lane)}>
+        <Glass
+          piece={piece}
+          lanes={studio.lanes}
+          is_ringing={player.is_at(at, lane)}
+          role="presentation"
+          on.click={player.ring(:chime(piece))}
+        />
       </li>
     }
   </ol>
+}
+
+// Whether a piece of the last bar is out of order with one of its neighbors.
+fn is_astray(at: Int, lane: Int) -> Bool {
+  bar = studio.bars[at]
+  at == studio.bars.size - 1 and not is_rising(bar[max(lane - 1, 0)..min(lane + 2, bar.size)])
 }
 
 // The lane that a piece was in, one bar earlier.

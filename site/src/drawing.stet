@@ -46,3 +46,7 @@ pub fn trail(column: Column, bar: [Int], lane: Int) -> Text {
   reach = min(x, 100.0 - x)
   "M 0 {from} H {x - reach} C {x} {from} {x} {to} {x + reach} {to} H 100"
 }
+
+// The least width of a column and its bar, in pixels. They all have it once the board has to
+// scroll.
+pub fn stage_width(column: Column) -> Int { max(Tracks.of(column).count() * 14 + 66, 96) }

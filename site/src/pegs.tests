@@ -1,7 +1,8 @@
 import test_tabs { BrowserTab, css, open_tab, wait }
-import ./visitor { bar, gates, hint, peg, pick }
+import ./sound/speaker { Speaker }
+import ./visitor { SilentSpeaker, bar, gates, hint, peg, pick }
 
-with test_tabs
+with test_tabs, Speaker = SilentSpeaker {}
 
 test "two pegs make a gate, in either order, and the next bar follows" {
   tab = open_tab("/")

@@ -1,5 +1,6 @@
 // Plays the bars that are on the board. It reads them afresh on each beat, so a change is heard at
 // once.
+import ./rules/challenge
 import ./sound/score { Playhead, Sound }
 import ./sound/speaker { Speaker }
 import ./sound/voices { Scale }
@@ -34,31 +35,62 @@ pub fn toggle_looping() { @is_looping = not @is_looping }
 pub fn toggle_muted() { @is_muted = not @is_muted }
 
 pub fn toggle_playing() {
-  if @is_playing { stop() } else { play(0) }
+  if @is_playing { stop() } else { play_own_tune() }
 }
 
 pub fn stop() { play.stop() }
 
+pub fn play_own_tune() {
+  studio.set_challenge(none)
+  play(0)
+}
+
+pub fn play_challenge(number: Int) {
+  studio.set_challenge(number)
+  play(0)
+}
+
+pub fn play_next_challenge() {
+  if challenge.next(studio.verdict, studio.challenge) is some(number) { play_challenge(number) }
+}
+
 pub action play(first_bar: Int) {
   restart if running
 
-  await perform(first_bar)
-  while @is_looping { await perform(0) }
+  var is_finished = await perform(first_bar)
+  while is_finished and (@is_looping or answer_with_challenge()) { is_finished = await perform(0) }
 }
 
-fn perform(first_bar: Int) {
+// A tune that came out sorted may only have been lucky, and then the sea answers with one that
+// isn't.
+fn answer_with_challenge() -> Bool {
+  if studio.challenge is not none or not studio.layout.sorts(studio.song.tune) { return false }
+  studio.set_challenge(challenge.next(studio.verdict, none))
+  studio.challenge is not none
+}
+
+// Returns false if it was cut short, because its bar or its challenge has left the board.
+fn perform(first_bar: Int) -> Bool {
+  playing = studio.challenge
   var at = Playhead { bar: first_bar }
   var due = seconds_now()
-  while at.bar < studio.bars.size {
+  while at.bar < studio.bars.size and studio.challenge == playing {
     @position = at
     sound(score.sounds_at(studio.bars, at), due)
-
-    // Each beat is timed from when the last was due, so lateness doesn't add up. But a tab that was
-    // held up for longer carries on from now, and doesn't rush through the beats that it missed.
-    due = max(due + @beat_seconds, seconds_now() + @beat_seconds / 2.0)
-    await sleep(Duration.from_ms(((due - seconds_now()) * 1000.0).to_int_clamped(1, 1000)))
-    at = score.beat_after(studio.bars, at) else return
+    due = await wait_a_beat(due)
+    at = score.beat_after(studio.bars, at) else return studio.challenge == playing
   }
+
+  false
+}
+
+// Each beat is timed from when the last was due, so lateness doesn't add up. But a tab that was
+// held up for longer carries on from now, and doesn't rush through the beats that it missed.
+fn wait_a_beat(last_due: F64) -> F64 {
+  now = seconds_now()
+  due = max(last_due + @beat_seconds, now + @beat_seconds / 2.0)
+  await sleep(Duration.from_ms(((due - now) * 1000.0).to_int_clamped(1, 1000)))
+  due
 }
 
 // Answers a touch on the board, unless that would interrupt the song.

@@ -15,3 +15,8 @@ pub fn Shingle.y(self, number: Int) -> F64 { F64(number / @across) + 0.5 }
 pub fn Shingle.points(self, numbers: [Int]) -> Text {
   numbers.map(number => "M{@x(number)} {@y(number)}h0").join("")
 }
+
+// Grains can be too small to hit, so a press goes to the nearest of those that are on offer.
+pub fn Shingle.nearest(self, numbers: [Int], x: F64, y: F64) -> Int? {
+  numbers.min_by(number => (@x(number) - x).hypot(@y(number) - y))
+}

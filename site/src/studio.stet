@@ -1,9 +1,11 @@
 // The song that's on the board.
 import random
 import extra/undo
+import ./rules/challenge { in_full_color }
 import ./rules/layout { LaneCount, Layout, max_columns }
 import ./rules/song { Song }
 import ./rules/song_text
+import ./rules/two_color
 import ./rules/verdict { judge }
 
 // This layout sorts its own tune, but is one gate short of sorting them all.
@@ -12,10 +14,16 @@ const first_song = "hgecfadb.acbdegfh.aebfcgdh.abcdefgh.cedf.bedg.bcde"
 pub var song: Song = song_text.read(first_song) else panic("the first song is valid")
 var history = undo.History<Song>.new(max_steps: 200)
 
+// The number of a two-color tune that defeats the layout, while it's on the board in place of the
+// beachcomber's own.
+pub var challenge: Int? = none
+
 pub live layout = @song.layout
 pub live lanes = @song.layout.lanes
 pub live verdict = judge(@layout)
-pub live bars = @song.layout.bars(@song.tune)
+
+pub live bars =
+  @layout.bars(@challenge.map(number => two_color.tune(@lanes, number)) else @song.tune)
 
 // The columns that can take a gate. Until the board is full, that includes a spare one at the end.
 pub live open_columns = min(@song.layout.columns.size + 1, max_columns)
@@ -42,9 +50,33 @@ pub fn shuffle() {
 fn change_to(next: Song) {
   if next == @song { return }
   @history.record(@song)
-  @song = next
+  show(next)
 }
 
-pub fn go_back() { @history.undo(edit @song) }
+pub fn go_back() {
+  var earlier = copy @song
+  if @history.undo(edit earlier) { show(earlier) }
+}
 
-pub fn go_forward() { @history.redo(edit @song) }
+pub fn go_forward() {
+  var later = copy @song
+  if @history.redo(edit later) { show(later) }
+}
+
+// A challenge stays while the gates are being worked on, and only for as long as it defeats them.
+fn show(next: Song) {
+  is_same_tune = next.tune == @song.tune
+  @song = next
+  set_challenge(if is_same_tune { @challenge } else { none })
+}
+
+pub fn set_challenge(number: Int?) {
+  @challenge = if number is some(it) and @verdict.defeats.has(it) { number } else { none }
+}
+
+// Makes the challenge into the beachcomber's own tune.
+pub fn adopt_challenge() {
+  number = @challenge else return
+  @challenge = none
+  set_tune(in_full_color(@layout, number))
+}

@@ -11,12 +11,29 @@ pub view Transport() {
       if player.is_playing { "Stop" } else { "Play my tune" }
     </button>
     <div class="row">
-      <IconButton label="Repeat" icon={icons.repeat} aria-pressed={player.is_looping} on.click={player.toggle_looping()}/>
-      <IconButton label="Mute" icon={if player.is_muted { icons.volume_x } else { icons.volume_2 }} aria-pressed={player.is_muted} on.click={player.toggle_muted()}/>
+      <IconButton
+        label="Repeat"
+        icon={icons.repeat}
+        aria-pressed={player.is_looping}
+        on.click={player.toggle_looping()}
+      />
+      <IconButton
+        label="Mute"
+        icon={if player.is_muted { icons.volume_x } else { icons.volume_2 }}
+        aria-pressed={player.is_muted}
+        on.click={player.toggle_muted()}
+      />
     </div>
     <label>
       "Tempo"
-      <input type="range" min={player.slowest} max={player.fastest} step="10" value={player.tempo} on.input={player.set_tempo(value)}/>
+      <input
+        type="range"
+        min={player.slowest}
+        max={player.fastest}
+        step="10"
+        value={player.tempo}
+        on.input={player.set_tempo(value)}
+      />
     </label>
     <label>
       "Scale"

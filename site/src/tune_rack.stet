@@ -23,7 +23,13 @@ pub view TuneRack() {
       label="The tune, from the top lane down"
       on.move={rearrange(value)}
     >
-      view row(piece) { <Glass piece={piece} lanes={studio.lanes} is_ringing={player.is_at(0, studio.song.tune.find(piece))}/> }
+      view row(piece) {
+        <Glass
+          piece={piece}
+          lanes={studio.lanes}
+          is_ringing={player.is_at(0, studio.song.tune.find(piece))}
+        />
+      }
     </Sortable>
   </div>
 }

@@ -1,7 +1,8 @@
 import test_tabs { css, open_tab }
-import ./visitor { bar, gates }
+import ./sound/speaker { Speaker }
+import ./visitor { SilentSpeaker, bar, gates }
 
-with test_tabs
+with test_tabs, Speaker = SilentSpeaker {}
 
 test "a piece can be dragged to another lane, and the bars follow" {
   tab = open_tab("/")

@@ -18,19 +18,24 @@ h2 {
   gap: 0.45rem;
   margin: 0 0 0.25rem;
   color: var(--tone);
-  font-size: 1.35rem;
-  font-weight: 500;
+  font: 500 1.45rem / 1.2 var(--font-heading);
   letter-spacing: -0.01em;
 }
 
 .finding p { margin: 0 }
 
 figure { margin: 0 }
-figure svg { display: block; width: 100%; height: auto }
+figure svg { display: block; width: 100%; height: auto; overflow: visible }
 figcaption { margin-top: 0.35rem; color: #5d6a62; font-size: 0.78rem }
 .sorted { fill: #a9d3bf; transition: fill 0.6s }
 .sound .sorted { fill: #3fae8b }
 .defeats { stroke: #c8492e; stroke-width: 0.8; stroke-linecap: square }
+
+.chosen { fill: none; stroke: var(--ink); stroke-width: 2px; vector-effect: non-scaling-stroke }
+.verdict:not(.sound) figure svg { cursor: pointer }
+
+.defeat { border-color: transparent; background: var(--tone); color: #fff }
+.defeat:hover { background: #8d3320 }
 
 .tally { display: flex; gap: 1.5rem; margin: auto 0 0 }
 .tally div { display: flex; align-items: baseline; gap: 0.4rem }

@@ -1,5 +1,6 @@
 // What the page found when it tried every two-color tune.
 import icons { Icon }
+import ./player
 import ./rules/patterns { fewest_gates }
 import ./shingle { Shingle }
 import ./studio
@@ -25,6 +26,16 @@ pub view VerdictPanel() {
       <p>{explanation()}</p>
     </div>
     <Grains/>
+    if not @is_sound {
+      <button class="defeat" on.click={player.play_next_challenge()}>
+        <Icon name={icons.play}/>
+        if studio.challenge is none or studio.verdict.defeats.size == 1 {
+          "Play a tune that defeats it"
+        } else {
+          "Play another that defeats it"
+        }
+      </button>
+    }
     <Tally/>
   </aside>
 }
@@ -32,19 +43,36 @@ pub view VerdictPanel() {
 view Grains() {
   live shingle = Shingle.of(studio.lanes)
 
+  fn play_nearest(event: PointerEvent) {
+    scale = F64(@shingle.across) / event.width
+    number = @shingle.nearest(studio.verdict.defeats, event.x * scale, event.y * scale) else return
+    player.play_challenge(number)
+  }
+
+  // The button below does the same for the keyboard.
   <figure>
     <svg
       viewBox="0 0 {@shingle.across} {@shingle.down}"
-      role="img"
-      aria-label="A grain for each two-color tune"
+      role="presentation"
+      on.click={play_nearest(event)}
     >
       <pattern id="sorted-grain" width="1" height="1" patternUnits="userSpaceOnUse">
         <circle class="sorted" cx="0.5" cy="0.5" r="0.34"/>
       </pattern>
       <rect width="100%" height="100%" fill="url(#sorted-grain)"/>
       <path class="defeats" d={@shingle.points(studio.verdict.defeats)}/>
+      if studio.challenge is some(number) {
+        <circle
+          class="chosen"
+          cx={@shingle.x(number)}
+          cy={@shingle.y(number)}
+          r={0.62 + F64(@shingle.across) / 50.0}
+        />
+      }
     </svg>
-    <figcaption>"Each grain is one tune. Red squares come out unsorted."</figcaption>
+    <figcaption>
+      "Each grain is one tune." if not @is_sound { " Pick a red one." }
+    </figcaption>
   </figure>
 }
 

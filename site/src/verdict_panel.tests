@@ -1,7 +1,8 @@
 import test_tabs { BrowserTab, css, open_tab }
-import ./visitor { finding, pick }
+import ./sound/speaker { Speaker }
+import ./visitor { SilentSpeaker, finding, pick }
 
-with test_tabs
+with test_tabs, Speaker = SilentSpeaker {}
 
 fn red_grains(tab: BrowserTab) -> Text { tab.attribute(css(".defeats"), "d") else "" }
 

@@ -40,9 +40,12 @@ pub SilentSpeaker is Speaker {
   fn play(self, _sounds: [Sound], _scale: Scale, _due: F64) {}
 }
 
-// All that has been played, as in "8 7 x (5) resolution". A click is an x, and the refrain is in brackets.
+// All that has been played, as in "8 7 x (5) resolution". A click is an x, and the refrain is in
+// brackets.
 pub fn heard() -> Text {
-  Speaker.play.calls.flat_map(call => call.args.sounds.filter_map(sound => word_for(sound))).join(" ")
+  Speaker.play.calls
+    .flat_map(call => call.args.sounds.filter_map(sound => word_for(sound)))
+    .join(" ")
 }
 
 fn word_for(sound: Sound) -> Text? {
@@ -57,3 +60,5 @@ fn word_for(sound: Sound) -> Text? {
 }
 
 pub fn finding(tab: BrowserTab) -> Text { tab.texts(css(".finding > *")).join(": ") }
+
+pub fn outcome(tab: BrowserTab) -> Text { tab.texts(css(".outcome p")).join("") }
