@@ -1,4 +1,5 @@
 // The board: the tune on the left, and then each column of gates with the bar that it makes.
+import ./column_menu { ColumnMenu }
 import ./drawing { Tracks, lane_name, lane_y, stage_width }
 import ./glass { Glass, paleness }
 import ./pegboard { Pegboard }
@@ -65,7 +66,7 @@ view Stage(at: Int) {
     style.flex-basis="{if @is_spare { 52 } else { stage_width(@column) }}px"
   >
     <header>
-      if @is_spare { "New" } else { "{at + 1}" }
+      if @is_spare { "New" } else { <ColumnMenu at={at}/> }
     </header>
     <div class="lanes">
       <div class="gates">

@@ -1,6 +1,7 @@
 // The controls above the board.
 import icons { Icon }
 import ./icon_button { IconButton }
+import ./layout_menu { LayoutMenu }
 import ./rules/column { max_lanes }
 import ./rules/layout { min_lanes }
 import ./studio
@@ -9,6 +10,7 @@ pub view Toolbar() {
   <div class="toolbar">
     <PieceCount/>
     <button class="ghost" on.click={studio.shuffle()}><Icon name={icons.shuffle}/>"Shuffle"</button>
+    <LayoutMenu/>
     <div class="group" role="group" aria-label="History">
       <IconButton
         label="Undo"

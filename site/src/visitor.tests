@@ -62,3 +62,8 @@ fn word_for(sound: Sound) -> Text? {
 pub fn finding(tab: BrowserTab) -> Text { tab.texts(css(".finding > *")).join(": ") }
 
 pub fn outcome(tab: BrowserTab) -> Text { tab.texts(css(".outcome p")).join("") }
+
+pub fn choose_layout(tab: BrowserTab, title: Str) {
+  tab.click("Layouts")
+  tab.click(css(".choice b", text: title))
+}

@@ -1,0 +1,43 @@
+// The menu of ready-made layouts.
+import icons { Icon }
+import widgets/menus
+import ./rules/layout { Layout }
+import ./rules/patterns { Pattern }
+import ./studio
+
+// Every gate of the smallest layout is needed, so there's always something to mend.
+fn set_puzzle() {
+  var layout = Pattern.smooth.layout(studio.lanes)
+  for _ in 0..max(studio.lanes / 4, 1) {
+    columns = List
+      .filled_by(layout.columns.size, at => at)
+      .filter(at => not layout.columns[at].gates.is_empty())
+    at = columns[Random.below(columns.size)]
+    gate = layout.columns[at].gates[Random.below(layout.columns[at].gates.size)]
+    layout.remove_gate(at, gate.low)
+  }
+
+  studio.set_layout(layout)
+}
+
+pub view LayoutMenu() {
+  <menus.Menu class="ghost">
+    view label() { <Icon name={icons.shell}/>"Layouts" }
+    <menus.MenuItem on.click={studio.set_layout(Layout(studio.lanes))}>
+      <Choice title="Bare sand" note="Start with no gates"/>
+    </menus.MenuItem>
+    <menus.MenuItem on.click={set_puzzle()}>
+      <Choice title="After the storm" note="A puzzle: mend what washed away"/>
+    </menus.MenuItem>
+    <hr/>
+    for pattern in Pattern.all {
+      <menus.MenuItem on.click={studio.set_layout(pattern.layout(studio.lanes))}>
+        <Choice title={pattern.title} note={pattern.note}/>
+      </menus.MenuItem>
+    }
+  </menus.Menu>
+}
+
+view Choice(title: Str, note: Str) {
+  <span class="choice"><b>{title}</b>" "<small>{note}</small></span>
+}
