@@ -85,6 +85,7 @@
 .gate::after { top: 100% }
 .gate.swapping { --metal: var(--brass) }
 .gate.swapping::before, .gate.swapping::after { background: var(--metal) }
+.gate.idle { --metal: #7e9498; background: repeating-linear-gradient(var(--metal) 0 3px, transparent 3px 7px) }
 .gate.lifted { opacity: 0.25 }
 .gate.loose { --metal: #fff3d6; box-shadow: 0 0 10px var(--brass) }
 

@@ -5,6 +5,7 @@ import ./glass { Glass, paleness }
 import ./pegboard { Pegboard }
 import ./pegs
 import ./player
+import ./rules/advice { Placement }
 import ./rules/column { Column, Gate, gate_between }
 import ./rules/layout { is_rising }
 import ./staff { Staff }
@@ -77,6 +78,7 @@ view Stage(at: Int) {
             gate={gate}
             x={@tracks.x(gate)}
             class.swapping={gate.swaps(@before)}
+            class.idle={studio.idle_gates.has(Placement { column: at, gate })}
             class.lifted={@stretch is some(held) and gate.touches(held.anchor.lane)}
           />
         }

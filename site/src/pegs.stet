@@ -1,6 +1,7 @@
 // Placing and removing gates. Each column has a peg on every lane, and a gate joins two of them.
 import ./drawing { lane_name }
 import ./player
+import ./rules/advice
 import ./rules/column { Lane, gate_between }
 import ./studio
 
@@ -82,6 +83,16 @@ fn join(anchor: Peg, lane: Lane) {
   } else {
     @refusal = "Lane {lane_name(lane)} already has a gate in this column, and may only use one."
   }
+}
+
+pub fn add_suggested_gate() {
+  cancel()
+  placement = advice.suggest(studio.layout) else {
+    @refusal = "The board is full, and no free peg would help. Remove a column to make room."
+    return
+  }
+
+  join(Peg { column: placement.column, lane: placement.gate.high }, placement.gate.low)
 }
 
 fn remove_gate(peg: Peg) {

@@ -1,6 +1,7 @@
 // The song that's on the board.
 import random
 import extra/undo
+import ./rules/advice
 import ./rules/challenge { in_full_color }
 import ./rules/layout { LaneCount, Layout, max_columns }
 import ./rules/song { Song }
@@ -22,6 +23,7 @@ pub live layout = @song.layout
 pub live lanes = @song.layout.lanes
 pub live verdict = judge(@layout)
 
+pub live idle_gates = advice.idle_gates(@layout)
 pub live bars =
   @layout.bars(@challenge.map(number => two_color.tune(@lanes, number)) else @song.tune)
 

@@ -7,6 +7,7 @@
   border-radius: 20px;
   background: #fbf6ea;
   box-shadow: 0 10px 30px -16px #3d2c1080;
+  outline: none;
   transition: background 0.6s;
 }
 
@@ -33,6 +34,10 @@ figcaption { margin-top: 0.35rem; color: #5d6a62; font-size: 0.78rem }
 
 .chosen { fill: none; stroke: var(--ink); stroke-width: 2px; vector-effect: non-scaling-stroke }
 .verdict:not(.sound) figure svg { cursor: pointer }
+
+.remedies { display: grid; gap: 0.45rem }
+.remark { margin: 0; color: var(--tone); font: italic 1.1rem / 1.3 var(--font-heading) }
+.idle-note { margin: 0; color: #5d6a62; font-size: 0.82rem }
 
 .defeat { border-color: transparent; background: var(--tone); color: #fff }
 .defeat:hover { background: #8d3320 }

@@ -1,5 +1,6 @@
 // What the page found when it tried every two-color tune.
 import icons { Icon }
+import ./pegs
 import ./player
 import ./rules/patterns { fewest_gates }
 import ./shingle { Shingle }
@@ -16,8 +17,17 @@ fn explanation() -> Text {
   }
 }
 
+fn remark() -> Text {
+  extra = studio.layout.gate_count() - fewest_gates(studio.lanes)
+  if extra == 0 {
+    return "No layout for {studio.lanes} pieces can do it with fewer gates."
+  }
+
+  "It can be done with {extra.with_noun("gate", "gates")} fewer. Can you find a way?"
+}
+
 pub view VerdictPanel() {
-  <aside class="verdict" class.sound={@is_sound} aria-label="Verdict">
+  <aside class="verdict" class.sound={@is_sound} aria-label="Verdict" tabindex="-1">
     <div class="finding" role="status">
       <h2>
         <Icon name={if @is_sound { icons.sparkles } else { icons.waves }}/>
@@ -26,18 +36,28 @@ pub view VerdictPanel() {
       <p>{explanation()}</p>
     </div>
     <Grains/>
-    if not @is_sound {
-      <button class="defeat" on.click={player.play_next_challenge()}>
-        <Icon name={icons.play}/>
-        if studio.challenge is none or studio.verdict.defeats.size == 1 {
-          "Play a tune that defeats it"
-        } else {
-          "Play another that defeats it"
-        }
-      </button>
+    if @is_sound { <p class="remark">{remark()}</p> } else { <Remedies/> }
+    if not studio.idle_gates.is_empty() {
+      <p class="idle-note">
+        "Dashed gates never swap anything. You have {studio.idle_gates.size}."
+      </p>
     }
     <Tally/>
   </aside>
+}
+
+view Remedies() {
+  live has_another = studio.challenge is not none and studio.verdict.defeats.size > 1
+
+  <div class="remedies">
+    <button class="defeat" on.click={player.play_next_challenge()}>
+      <Icon name={icons.play}/>
+      if @has_another { "Play another that defeats it" } else { "Play a tune that defeats it" }
+    </button>
+    <button on.click={pegs.add_suggested_gate()}>
+      <Icon name={icons.lightbulb}/>"Add a gate for me"
+    </button>
+  </div>
 }
 
 view Grains() {

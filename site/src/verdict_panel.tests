@@ -1,6 +1,6 @@
 import test_tabs { BrowserTab, css, open_tab }
 import ./sound/speaker { Speaker }
-import ./visitor { SilentSpeaker, finding, pick }
+import ./visitor { SilentSpeaker, finding, gates, hint, pick }
 
 with test_tabs, Speaker = SilentSpeaker {}
 
@@ -30,4 +30,24 @@ test "there's a red grain for each tune that comes out unsorted" {
   expect red_grains(tab) == "M2.5 0.5h0"
   pick(tab, ["A2"])
   expect red_grains(tab) == "M2.5 0.5h0M1.5 1.5h0"
+}
+
+test "a suggested gate mends the first layout, and a needless one is pointed out" {
+  tab = open_tab("/")
+  tab.click("Add a gate for me")
+  expect gates(tab, 6) == "BC DE FG" and tab.count(css(".idle, .idle-note")) == 0
+  expect tab.is_visible("No layout for 8 pieces can do it with fewer gates.")
+  pick(tab, ["A7", "C7"])
+  expect gates(tab, 7, kind: ".idle") == "AC" and tab.count(css(".gate.idle")) == 1
+  expect tab.is_visible("It can be done with 1 gate fewer. Can you find a way?")
+  expect tab.is_visible("Dashed gates never swap anything. You have 1.")
+}
+
+test "a full board explains why no gate can be suggested" {
+  tab = open_tab("/")
+  for _ in 0..5 { tab.click("Fewer pieces") }
+  pick(tab, ["B3"])
+  for column in 3..=24 { pick(tab, ["A{column}", "B{column}"]) }
+  tab.click("Add a gate for me")
+  expect hint(tab).starts_with("The board is full")
 }
