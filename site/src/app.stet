@@ -1,7 +1,10 @@
+import icons { Icon }
+import widgets/toasts
 import widgets/tooltips
 import ./board { Board }
 import ./outcome { Outcome }
 import ./pegs
+import ./sharing
 import ./sound/speaker { BrowserSpeaker, Speaker }
 import ./staff { StaffLegend }
 import ./toolbar { Toolbar }
@@ -13,8 +16,13 @@ with Speaker = BrowserSpeaker {}
 view Page() {
   <div class="page light" on.keydown.escape={pegs.cancel()}>
     <header class="masthead">
-      <h1>"Sea Glass Sorting Song"</h1>
-      <p>"Place gates between the lanes, and hear a jumbled tune settle into a rising scale."</p>
+      <hgroup>
+        <h1>"Sea Glass Sorting Song"</h1>
+        <p>"Place gates between the lanes, and hear a jumbled tune settle into a rising scale."</p>
+      </hgroup>
+      <div class="extras">
+        <button class="ghost" on.click={sharing.copy_link()}><Icon name={icons.link}/>"Copy link"</button>
+      </div>
     </header>
     <main>
       <div class="controls">
@@ -25,6 +33,7 @@ view Page() {
       <VerdictPanel/>
     </main>
     <tooltips.Tooltips/>
+    <toasts.ToastList/>
   </div>
 }
 

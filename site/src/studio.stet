@@ -1,5 +1,7 @@
 // The song that's on the board.
 import random
+import router
+import storage
 import extra/undo
 import ./rules/advice
 import ./rules/challenge { in_full_color }
@@ -10,9 +12,11 @@ import ./rules/two_color
 import ./rules/verdict { judge }
 
 // This layout sorts its own tune, but is one gate short of sorting them all.
-const first_song = "hgecfadb.acbdegfh.aebfcgdh.abcdefgh.cedf.bedg.bcde"
+const first_song: Text = "hgecfadb.acbdegfh.aebfcgdh.abcdefgh.cedf.bedg.bcde"
 
-pub var song: Song = song_text.read(first_song) else panic("the first song is valid")
+live saved = storage.slot("song", first_song)
+
+pub var song: Song = song_text.read(@saved.value) else song_text.read(first_song) else panic("the first song is valid")
 var history = undo.History<Song>.new(max_steps: 200)
 
 // The number of a two-color tune that defeats the layout, while it's on the board in place of the
@@ -52,17 +56,31 @@ pub fn shuffle() {
 fn change_to(next: Song) {
   if next == @song { return }
   @history.record(@song)
-  show(next)
+  keep(next)
+}
+
+// A song from a link isn't saved until it's changed, so looking at a friend's doesn't lose one's own.
+pub fn open_shared(shared: Song) {
+  if shared == @song { return }
+  @history.record(@song)
+  show(shared)
 }
 
 pub fn go_back() {
   var earlier = copy @song
-  if @history.undo(edit earlier) { show(earlier) }
+  if @history.undo(edit earlier) { keep(earlier) }
 }
 
 pub fn go_forward() {
   var later = copy @song
-  if @history.redo(edit later) { show(later) }
+  if @history.redo(edit later) { keep(later) }
+}
+
+// The address loses its link, or a reload would go back to the song that was shared.
+fn keep(next: Song) {
+  show(next)
+  @saved.set(song_text.write(next))
+  if not router.fragment().is_empty() { router.replace("#") }
 }
 
 // A challenge stays while the gates are being worked on, and only for as long as it defeats them.

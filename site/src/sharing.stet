@@ -1,0 +1,33 @@
+// Links that hold a song after their "#".
+import browser
+import router
+import widgets/toasts
+import ./rules/song_text
+import ./studio
+
+task open_link {
+  restart on router.fragment()
+
+  if router.fragment().is_empty() { return }
+  if song_text.read(router.fragment()) is some(song) {
+    studio.open_shared(song)
+  } else {
+    toasts.show(
+      "That link is damaged, so its song couldn’t be opened.",
+      kind: :error,
+      duration: 10s,
+    )
+  }
+}
+
+pub action copy_link() {
+  skip if running
+
+  text = song_text.write(studio.song)
+  router.replace("#{text}")
+  if await Clipboard.write(window.location.href) {
+    toasts.show("Copied a link to this tune and its gates.", kind: :success)
+  } else {
+    toasts.show("This browser wouldn’t copy the link, but it’s in the address bar.")
+  }
+}

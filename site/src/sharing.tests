@@ -1,0 +1,57 @@
+import test_tabs { open_tab }
+import ./sound/speaker { Speaker }
+import ./visitor { SilentSpeaker, bar, gates, pick }
+
+with test_tabs, Speaker = SilentSpeaker {}
+
+const four_lanes = "/#cdab.abcd.acbd.bc"
+
+test "the song is still there after a reload" {
+  tab = open_tab("/")
+  pick(tab, ["F6", "G6", "B6"])
+  tab.click("Undo")
+  tab.reload()
+  expect gates(tab, 6) == "BC DE FG" and bar(tab, 0) == "8 7 5 3 6 1 4 2"
+}
+
+test "a copied link opens the same song in another browser" {
+  tab = open_tab("/")
+  pick(tab, ["A6", "H6"])
+  tab.click("Shuffle")
+  tab.click("Copy link")
+  expect tab.is_visible("Copied a link to this tune and its gates.")
+  link = tab.copied() else panic("nothing was copied")
+  expect link.starts_with("http")
+  friend = open_tab("/#{link.cut('#').1 else ""}", browser: "friend")
+  expect gates(friend, 6) == "AH BC DE" and bar(friend, 0) == bar(tab, 0)
+}
+
+test "looking at a link doesn't lose one's own song" {
+  tab = open_tab("/")
+  pick(tab, ["F6", "G6"])
+  visit = open_tab(four_lanes)
+  expect bar(visit, 0) == "3 4 1 2" and gates(visit, 2) == "AC BD"
+  expect gates(open_tab("/"), 6) == "BC DE FG"
+  visit.click("Undo")
+  expect gates(visit, 6) == "BC DE FG"
+}
+
+test "changes to a shared song survive a reload" {
+  tab = open_tab(four_lanes)
+  pick(tab, ["B3"])
+  tab.reload()
+  expect bar(tab, 3) == "1 2 3 4" and gates(tab, 3) == ""
+}
+
+test "a link that breaks the rules is refused" {
+  tab = open_tab("/#cab.abbc")
+  expect tab.is_visible("That link is damaged, so its song couldn’t be opened.")
+  expect bar(tab, 0) == "8 7 5 3 6 1 4 2"
+}
+
+test "a damaged save gives way to the first song" {
+  tab = open_tab("/")
+  tab.store(:local, "song", each(`"aab.ab"`, "[", "7"))
+  tab.reload()
+  expect bar(tab, 0) == "8 7 5 3 6 1 4 2"
+}
