@@ -4,6 +4,7 @@ import widgets/tooltips
 import ./board { Board }
 import ./outcome { Outcome }
 import ./pegs
+import ./recording
 import ./sharing
 import ./sound/speaker { BrowserSpeaker, Speaker }
 import ./staff { StaffLegend }
@@ -22,6 +23,7 @@ view Page() {
       </hgroup>
       <div class="extras">
         <button class="ghost" on.click={sharing.copy_link()}><Icon name={icons.link}/>"Copy link"</button>
+        <button class="ghost" aria-busy={recording.save.running} on.click={recording.save()}><Icon name={icons.download}/>"Save the sound"</button>
       </div>
     </header>
     <main>
