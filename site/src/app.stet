@@ -2,6 +2,8 @@ import icons { Icon }
 import widgets/toasts
 import widgets/tooltips
 import ./board { Board }
+import ./guide { Guide }
+import ./keys
 import ./outcome { Outcome }
 import ./pegs
 import ./recording
@@ -15,7 +17,7 @@ import ./verdict_panel { VerdictPanel }
 with Speaker = BrowserSpeaker {}
 
 view Page() {
-  <div class="page light" on.keydown.escape={pegs.cancel()}>
+  <div class="page light" on.keydown={keys.press(event)}>
     <header class="masthead">
       <hgroup>
         <h1>"Sea Glass Sorting Song"</h1>
@@ -33,6 +35,7 @@ view Page() {
       </div>
       <Pool/>
       <VerdictPanel/>
+      <Guide/>
     </main>
     <tooltips.Tooltips/>
     <toasts.ToastList/>

@@ -1,0 +1,31 @@
+// The keyboard shortcuts.
+import widgets/shortcuts { Command, Listener }
+import ./pegs
+import ./player
+import ./studio
+
+pub type Shortcut = play | defeat | shuffle | mute | undo | redo
+
+pub const commands: List<Command<Shortcut>> = [
+  Command { id: :play, label: "Play or stop", keys: "p" },
+  Command { id: :defeat, label: "Play a tune that defeats it", keys: "d" },
+  Command { id: :shuffle, label: "Shuffle the tune", keys: "s" },
+  Command { id: :mute, label: "Mute", keys: "m" },
+  Command { id: :undo, label: "Undo", keys: "mod+z" },
+  Command { id: :redo, label: "Redo", keys: "mod+shift+z" },
+]
+
+var listener = Listener()
+
+pub fn press(event: KeyEvent) {
+  if event.key == "Escape" { pegs.cancel() }
+  shortcut = @listener.press(event, commands) else return
+  match shortcut {
+    :play => player.toggle_playing()
+    :defeat => player.play_next_challenge()
+    :shuffle => studio.shuffle()
+    :mute => player.toggle_muted()
+    :undo => studio.go_back()
+    :redo => studio.go_forward()
+  }
+}

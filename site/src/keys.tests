@@ -1,0 +1,23 @@
+import test_tabs { open_tab, role }
+import ./sound/speaker { Speaker }
+import ./visitor { SilentSpeaker, bar, outcome }
+
+with test_tabs, Speaker = SilentSpeaker {}
+
+test "the shortcuts do what the guide says" {
+  tab = open_tab("/")
+  tab.press("p")
+  expect tab.is_visible("Stop")
+  tab.press("p")
+  expect tab.is_visible("Play my tune")
+  tab.press("m")
+  expect tab.attribute(role(:button, "Mute"), "aria-pressed") == "true"
+  tab.press("d")
+  expect outcome(tab).starts_with("The sea answers")
+  tab.press("s")
+  shuffled = bar(tab, 0)
+  tab.press("ctrl+z")
+  expect bar(tab, 0) == "8 7 5 3 6 1 4 2" and shuffled != bar(tab, 0)
+  tab.press("ctrl+shift+z")
+  expect bar(tab, 0) == shuffled
+}
