@@ -5,6 +5,8 @@
 :root {
   --font-heading: "Iowan Old Style", "Palatino Linotype", Palatino, Georgia, "Liberation Serif", serif;
   --radius: 10px;
+  --page-width: 100rem;
+  --margin: clamp(0.6rem, 2vw, 1.5rem);
   --sand: #efe4d0;
   --ink: #17332f;
   --pool: #0a2630;
@@ -24,11 +26,15 @@
 }
 
 .page { min-height: 100dvh; background: var(--sand); color: var(--ink) }
-.masthead, main { max-width: 90rem; margin: 0 auto; padding: 1rem 1.5rem }
-.masthead h1 { margin: 0; font-size: 2.1rem; font-weight: 500; font-style: italic }
-.masthead p { margin: 0 }
 
-main { display: grid; grid-template-columns: minmax(0, 1fr) 18rem; gap: 0.9rem 1.1rem }
+main {
+  display: grid;
+  grid-template-columns: minmax(0, 1fr) 18rem;
+  gap: 0.8rem 1.1rem;
+  max-width: var(--page-width);
+  margin: 0 auto;
+  padding: 0.4rem var(--margin) 0;
+}
 
 .controls {
   grid-column: 1 / -1;
@@ -38,7 +44,12 @@ main { display: grid; grid-template-columns: minmax(0, 1fr) 18rem; gap: 0.9rem 1
   gap: 0.5rem 1.5rem;
 }
 
+.controls button[aria-pressed="true"] { background: #0f6b5726; color: var(--primary) }
+
 .pool {
+  display: flex;
+  flex-direction: column;
+  justify-content: space-between;
   min-width: 0;
   border-radius: 20px;
   background: radial-gradient(90% 70% at 70% 0%, #15495a, transparent), var(--pool);
@@ -58,3 +69,5 @@ main { display: grid; grid-template-columns: minmax(0, 1fr) 18rem; gap: 0.9rem 1
 
 .hint { flex: 1 1 20rem; margin: 0 }
 .hint.refused { color: var(--coral) }
+
+@media (max-width: 62rem) { main { grid-template-columns: minmax(0, 1fr) } }

@@ -16,7 +16,9 @@ const first_song: Text = "hgecfadb.acbdegfh.aebfcgdh.abcdefgh.cedf.bedg.bcde"
 
 live saved = storage.slot("song", first_song)
 
-pub var song: Song = song_text.read(@saved.value) else song_text.read(first_song) else panic("the first song is valid")
+pub var song: Song =
+  song_text.read(@saved.value) else song_text.read(first_song) else panic("the first song is valid")
+
 var history = undo.History<Song>.new(max_steps: 200)
 
 // The number of a two-color tune that defeats the layout, while it's on the board in place of the
@@ -28,6 +30,7 @@ pub live lanes = @song.layout.lanes
 pub live verdict = judge(@layout)
 
 pub live idle_gates = advice.idle_gates(@layout)
+
 pub live bars =
   @layout.bars(@challenge.map(number => two_color.tune(@lanes, number)) else @song.tune)
 
@@ -59,7 +62,8 @@ fn change_to(next: Song) {
   keep(next)
 }
 
-// A song from a link isn't saved until it's changed, so looking at a friend's doesn't lose one's own.
+// A song from a link isn't saved until it's changed, so looking at a friend's doesn't lose one's
+// own.
 pub fn open_shared(shared: Song) {
   if shared == @song { return }
   @history.record(@song)

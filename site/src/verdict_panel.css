@@ -46,3 +46,15 @@ figcaption { margin-top: 0.35rem; color: #5d6a62; font-size: 0.78rem }
 .tally div { display: flex; align-items: baseline; gap: 0.4rem }
 .tally dt { color: #5d6a62; font-size: 0.82rem; font-weight: 400 }
 .tally dd { margin: 0; font: 500 1.3rem var(--font-heading) }
+
+/* Below the board, the grains go beside the words. */
+@media (max-width: 62rem) {
+  .verdict { display: grid; grid-template-columns: minmax(0, 1fr) min(36%, 14rem); column-gap: 1rem }
+  .verdict > * { grid-column: 1 }
+  .verdict > figure { grid-area: 1 / 2 / span 3 }
+}
+
+@media (max-width: 34rem) {
+  .verdict > figure { grid-row: 1 }
+  .verdict > :not(figure, .finding) { grid-column: 1 / -1 }
+}
