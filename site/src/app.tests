@@ -1,5 +1,6 @@
-import test_tabs { open_tab, wait }
-import ./visitor { bar, gates }
+import test_tabs { css, open_tab, wait }
+import ./sound/speaker { Speaker }
+import ./visitor { SilentSpeaker, bar, gates }
 
 with test_tabs
 
@@ -22,4 +23,23 @@ test "the real synthesizer plays a whole song without a fault" {
   expect tab.is_visible("Stop")
   wait(3s)
   expect tab.is_visible("Play my tune") and tab.browser_messages() == []
+}
+
+test "the page fits a phone, and a long board scrolls to the bar that's playing" {
+  set_time_limit(120s)
+  tab = open_tab("/")
+  tab.resize(390, 800)
+  tab.set_reduced_motion(true)
+  expect not tab.overflows_horizontally(css("html"))
+  expect tab.bounding_box(css("#bar-6")).x > 390.0
+  tab.click("Options for column 1")
+  tab.click("Play from here")
+  wait(11s)
+  box = tab.bounding_box(css(".sounding #bar-6"))
+  expect 0.0 < box.x and box.x + box.width < 390.0
+}
+
+test "pressing things at random never breaks the page" with Speaker = SilentSpeaker {} {
+  set_time_limit(120s)
+  open_tab("/#cdab.abcd.acbd").run_random_steps(150)
 }

@@ -1,11 +1,22 @@
 .board {
   --lane: clamp(34px, calc(376px / var(--lanes)), 64px);
   --glass: min(calc(var(--lane) * 0.8), 38px);
+  --heading: 2rem;
+  display: flex;
+  padding: 0.5rem 0 0.25rem 1rem;
+  user-select: none;
+}
+
+/* A faint line runs along each lane, even where there are no columns yet. */
+.stages {
+  flex: 1;
   display: flex;
   overflow-x: auto;
+  padding: 0 0.75rem 0.25rem 0;
   scrollbar-color: #ffffff38 transparent;
-  padding: 0.5rem 1rem;
-  user-select: none;
+  background: repeating-linear-gradient(#ffffff12 0 1px, transparent 1px var(--lane)) no-repeat;
+  background-position: 0 calc(var(--heading) + var(--lane) / 2);
+  background-size: 100% calc(var(--lane) * (var(--lanes) - 0.5));
 }
 
 .stage {
@@ -17,6 +28,7 @@
 }
 
 .stage.first { flex-grow: 0 }
+.first > header, .first .lanes { justify-content: end }
 
 .stage.spare { flex-grow: 0.4 }
 .spare .trails { mask: linear-gradient(to right, #000, transparent) }
@@ -24,7 +36,7 @@
 .stage > header {
   display: grid;
   place-items: center;
-  height: 2rem;
+  height: var(--heading);
   color: var(--pool-muted);
   font-size: 0.8rem;
 }
@@ -42,7 +54,7 @@
   list-style: none;
 }
 
-.lane-names { flex: 1; color: var(--pool-muted); font-size: 0.75rem }
+.lane-names { align-self: start; width: 1.2rem; margin-top: var(--heading); color: var(--pool-muted); font-size: 0.75rem }
 .lane-names > span, .bar > li { display: grid; align-items: center; height: var(--lane); margin: 0 }
 
 .astray :global(.glass)::before { outline: 2px solid var(--coral); outline-offset: 2px }
@@ -53,7 +65,7 @@
 
 .trails path {
   fill: none;
-  stroke: var(--tint);
+  stroke: oklch(from var(--tint) max(l, 0.6) c h);
   stroke-width: 3px;
   stroke-linecap: round;
   vector-effect: non-scaling-stroke;
@@ -86,6 +98,7 @@
 .gate.swapping { --metal: var(--brass) }
 .gate.swapping::before, .gate.swapping::after { background: var(--metal) }
 .gate.idle { --metal: #7e9498; background: repeating-linear-gradient(var(--metal) 0 3px, transparent 3px 7px) }
+.gate.suggested { --metal: #fff3d6; box-shadow: 0 0 12px 2px var(--brass) }
 .gate.lifted { opacity: 0.25 }
 .gate.loose { --metal: #fff3d6; box-shadow: 0 0 10px var(--brass) }
 
@@ -96,7 +109,7 @@
 .sounding .gate.swapping, .arriving .gate.swapping { box-shadow: 0 0 9px 1px var(--brass) }
 
 @media (prefers-reduced-motion: no-preference) {
-  .board { scroll-behavior: smooth }
+  .stages { scroll-behavior: smooth }
   .arriving .bar { transition: none }
 
   .arriving .bar > li, .sounding:not(.first) .bar > li {

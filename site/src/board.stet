@@ -12,26 +12,32 @@ import ./staff { Staff }
 import ./studio
 import ./tune_rack { TuneRack }
 
-const tune_width = 96
+const tune_width = 80
 
 pub view Board() {
-  <div class="board" id="board" style.--lanes={studio.lanes} style.--beat="{player.beat_seconds}s">
-    <section
-      class="stage first {progress_of(0)}"
-      aria-label="The tune"
-      style.flex-basis="{tune_width}px"
-    >
-      <header>
-        if studio.challenge is none { "My tune" } else { "The sea’s tune" }
-      </header>
-      <div class="lanes">
-        <LaneNames/>
-        if studio.challenge is none { <TuneRack/> } else { <Bar at={0}/> }
-      </div>
-      <Staff at={0}/>
-    </section>
-    for at in 0..studio.open_columns { <Stage at={at}/> }
+  <div class="board" style.--lanes={studio.lanes} style.--beat="{player.beat_seconds}s">
+    <LaneNames/>
+    <div class="stages" id="stages">
+      <TuneStage/>
+      for at in 0..studio.open_columns { <Stage at={at}/> }
+    </div>
   </div>
+}
+
+view TuneStage() {
+  <section
+    class="stage first {progress_of(0)}"
+    aria-label="The tune"
+    style.flex-basis="{tune_width}px"
+  >
+    <header>
+      if studio.challenge is none { "My tune" } else { "Sea’s tune" }
+    </header>
+    <div class="lanes">
+      if studio.challenge is none { <TuneRack/> } else { <Bar at={0}/> }
+    </div>
+    <Staff at={0}/>
+  </section>
 }
 
 // Scrolls a long board sideways to the bar that's playing, without moving the page.
@@ -42,7 +48,7 @@ task follow_playhead {
   (window_width, _) = Window.size()
   left_edge =
     studio.layout.columns[..(bar - 1).clamp(0, studio.layout.columns.size)].sum(stage_width)
-  Window.scroll("board", left_edge + tune_width - window_width / 4, 0)
+  Window.scroll("stages", left_edge + tune_width - window_width / 4, 0)
 }
 
 view LaneNames() {
@@ -78,6 +84,7 @@ view Stage(at: Int) {
             gate={gate}
             x={@tracks.x(gate)}
             class.swapping={gate.swaps(@before)}
+            class.suggested={pegs.suggested == Placement { column: at, gate }}
             class.idle={studio.idle_gates.has(Placement { column: at, gate })}
             class.lifted={@stretch is some(held) and gate.touches(held.anchor.lane)}
           />

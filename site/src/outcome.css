@@ -2,9 +2,9 @@
   display: flex;
   flex-wrap: wrap;
   align-items: center;
-  gap: 0.1rem 0.4rem;
-  min-height: 2.7rem;
-  padding: 0.3rem 0.75rem 0.3rem 1.25rem;
+  gap: 0.35rem 0.4rem;
+  min-height: 2.8rem;
+  padding: 0.4rem 0.75rem 0.4rem 1.25rem;
   border-radius: 20px 20px 0 0;
   border-bottom: 1px solid #ffffff14;
   outline: none;

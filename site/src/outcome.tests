@@ -1,10 +1,10 @@
-import test_tabs { css, open_tab, wait }
+import test_tabs { css, open_tab, role, wait }
 import ./visitor { SilentSpeaker, bar, heard, outcome, pick }
 import ./sound/speaker { Speaker }
 
 with test_tabs, Speaker = SilentSpeaker {}
 
-const hear_defeat = "Play a tune that defeats it"
+const hear_defeat: Text = role(:button, "Play a tune that defeats it")
 
 test "a lucky tune is answered by one that defeats the layout" {
   tab = open_tab("/")

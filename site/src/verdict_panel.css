@@ -13,6 +13,8 @@
 
 .sound { --tone: #0c6450; background: #eefaf1 }
 
+.eyebrow { margin: 0 0 -0.55rem; color: #5d6a62; font-size: 0.72rem; letter-spacing: 0.08em; text-transform: uppercase }
+
 h2 {
   display: flex;
   align-items: center;
@@ -39,6 +41,8 @@ figcaption { margin-top: 0.35rem; color: #5d6a62; font-size: 0.78rem }
 .remark { margin: 0; color: var(--tone); font: italic 1.1rem / 1.3 var(--font-heading) }
 .idle-note { margin: 0; color: #5d6a62; font-size: 0.82rem }
 
+.remedies > :not(.defeat) { background: #efe4d0 }
+.remedies > :not(.defeat):hover { background: #e2d3b7 }
 .defeat { border-color: transparent; background: var(--tone); color: #fff }
 .defeat:hover { background: #8d3320 }
 
@@ -51,10 +55,10 @@ figcaption { margin-top: 0.35rem; color: #5d6a62; font-size: 0.78rem }
 @media (max-width: 62rem) {
   .verdict { display: grid; grid-template-columns: minmax(0, 1fr) min(36%, 14rem); column-gap: 1rem }
   .verdict > * { grid-column: 1 }
-  .verdict > figure { grid-area: 1 / 2 / span 3 }
+  .verdict > figure { grid-area: 1 / 2 / span 4 }
 }
 
 @media (max-width: 34rem) {
-  .verdict > figure { grid-row: 1 }
-  .verdict > :not(figure, .finding) { grid-column: 1 / -1 }
+  .verdict > figure { grid-row: 1 / span 2 }
+  .verdict > :not(figure, .eyebrow, .finding) { grid-column: 1 / -1 }
 }

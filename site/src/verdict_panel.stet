@@ -28,6 +28,7 @@ fn remark() -> Text {
 
 pub view VerdictPanel() {
   <aside class="verdict" class.sound={@is_sound} aria-label="Verdict" tabindex="-1">
+    <p class="eyebrow">"Your layout"</p>
     <div class="finding" role="status">
       <h2>
         <Icon name={if @is_sound { icons.sparkles } else { icons.waves }}/>

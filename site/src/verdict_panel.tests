@@ -36,6 +36,8 @@ test "a suggested gate mends the first layout, and a needless one is pointed out
   tab = open_tab("/")
   tab.click("Add a gate for me")
   expect gates(tab, 6) == "BC DE FG" and tab.count(css(".idle, .idle-note")) == 0
+  expect gates(tab, 6, kind: ".suggested") == "FG"
+  expect hint(tab) == "Added a gate between lanes F and G, in column 6."
   expect tab.is_visible("No layout for 8 pieces can do it with fewer gates.")
   pick(tab, ["A7", "C7"])
   expect gates(tab, 7, kind: ".idle") == "AC" and tab.count(css(".gate.idle")) == 1
@@ -50,4 +52,11 @@ test "a full board explains why no gate can be suggested" {
   for column in 3..=24 { pick(tab, ["A{column}", "B{column}"]) }
   tab.click("Add a gate for me")
   expect hint(tab).starts_with("The board is full")
+}
+
+test "a suggestion that's undone is no longer announced" {
+  tab = open_tab("/")
+  tab.click("Add a gate for me")
+  tab.click("Undo")
+  expect hint(tab).starts_with("Pick two pegs")
 }
