@@ -1,7 +1,7 @@
 // Placing and removing gates. Each column has a peg on every lane, and a gate joins two of them.
 import ./drawing { lane_name }
 import ./player
-import ./rules/advice
+import ./rules/advice { Placement }
 import ./rules/column { Lane, gate_between }
 import ./rules/song { Song }
 import ./studio
@@ -19,45 +19,46 @@ pub var stretch: Stretch? = none
 // Why the last attempt to place a gate didn't work.
 pub var refusal: Text? = none
 
-// The gate that was last added as a suggestion, until the beachcomber takes over again.
-pub var suggested: advice.Placement? = none
+// A suggested gate is pointed out until the song changes again, or a peg is pressed.
+data Suggestion { placement: Placement, song: Song }
 
+var suggestion: Suggestion? = none
+
+pub live suggested = if @suggestion?.song == studio.song { @suggestion?.placement } else { none }
 pub live hint = describe_next_step()
 
 fn describe_next_step() -> Text {
   if @refusal is some(refusal) { return refusal }
+  if @stretch is not none { return "Let go on a free peg in this column." }
+  if @picked is some(peg) {
+    return "Now pick another peg in column {peg.column + 1}, to join it to lane {lane_name(peg.lane)}."
+  }
+
   if @suggested is some(added) {
     (low, high) = (lane_name(added.gate.low), lane_name(added.gate.high))
     return "Added a gate between lanes {low} and {high}, in column {added.column + 1}."
   }
 
-  if @stretch is not none { return "Let go on a free peg in this column." }
-  peg = @picked
-    else return "Pick two pegs in one column, or drag between them, to place a gate. Pick a gate’s end to remove it."
-
-  "Now pick another peg in column {peg.column + 1}, to join it to lane {lane_name(peg.lane)}."
+  "Pick two pegs in one column, or drag between them, to place a gate. "
+    + "Pick a gate’s end to remove it."
 }
-
-// The song as it stood just after that suggestion.
-var song_with_suggestion: Song? = none
 
 // A half-placed gate makes no sense on a board that has since changed.
 task forget_on_change {
   restart on studio.song
 
-  if @suggested is none or @song_with_suggestion != studio.song { cancel() }
+  cancel()
 }
 
 pub fn cancel() {
   @picked = none
   @stretch = none
   @refusal = none
-  @suggested = none
 }
 
 pub fn press(peg: Peg) {
   @refusal = none
-  @suggested = none
+  @suggestion = none
   match @picked {
     some(first) if first == peg => @picked = none
     some(first) if first.column == peg.column => join(first, peg.lane)
@@ -107,8 +108,7 @@ pub fn add_suggested_gate() {
   }
 
   join(Peg { column: placement.column, lane: placement.gate.high }, placement.gate.low)
-  @suggested = placement
-  @song_with_suggestion = studio.song
+  @suggestion = Suggestion { placement, song: studio.song }
 }
 
 fn remove_gate(peg: Peg) {

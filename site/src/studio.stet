@@ -35,7 +35,7 @@ pub live bars =
   @layout.bars(@challenge.map(number => two_color.tune(@lanes, number)) else @song.tune)
 
 // The columns that can take a gate. Until the board is full, that includes a spare one at the end.
-pub live open_columns = min(@song.layout.columns.size + 1, max_columns)
+pub live open_columns = min(@layout.columns.size + 1, max_columns)
 
 pub live can_undo = @history.can_undo()
 pub live can_redo = @history.can_redo()

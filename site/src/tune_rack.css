@@ -39,3 +39,4 @@
 }
 
 .rack :global(li:hover .glass), .rack :global(li:has([aria-pressed="true"]) .glass) { scale: 1.12 }
+.rack :global(li:has([aria-pressed="true"]) .glass)::after { opacity: 1 }

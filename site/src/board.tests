@@ -1,0 +1,37 @@
+import test_tabs { BrowserTab, css, open_tab }
+import ./visitor { peg }
+
+with test_tabs
+
+fn middle(tab: BrowserTab, target: Str) -> F64 {
+  box = tab.bounding_box(target)
+  box.y + box.height / 2.0
+}
+
+fn is_level(a: F64, b: F64) -> Bool { (a - b).abs() < 1.5 }
+
+test "a lane's name, pieces, pegs and gates are all drawn level, with lane A at the bottom" {
+  tab = open_tab("/#cdab.bd")
+  lane_b = middle(tab, css(".lane-names span", text: "B"))
+  lane_d = middle(tab, css(".lane-names span", text: "D"))
+  expect lane_b > lane_d + 60.0
+  expect is_level(middle(tab, css("#bar-0 .glass", text: "4")), lane_b)
+  expect is_level(middle(tab, css("#bar-1 .glass", text: "4")), lane_d)
+  expect is_level(middle(tab, peg("B1")), lane_b)
+
+  gate = tab.bounding_box(css(".gate"))
+  expect is_level(gate.y, lane_d) and is_level(gate.y + gate.height, lane_b)
+}
+
+test "a piece keeps its color from bar to bar, and its trail shows where it went" {
+  tab = open_tab("/#cab.ac")
+  for (piece, style) in [("1", "--pale: 0;"), ("2", "--pale: 0.5;"), ("3", "--pale: 1;")] {
+    expect tab.attribute(css("#bar-0 .glass", text: piece), "style") == style
+    expect tab.attribute(css("#bar-1 .glass", text: piece), "style") == style
+  }
+
+  white_trail = css("#column-1 .trails path:first-child")
+  expect tab.attribute(white_trail, "style") == "--pale: 1;"
+  expect tab.attribute(white_trail, "d") == "M 0 83.33 H 0 C 50 83.33 50 16.67 100 16.67 H 100"
+  expect tab.attribute(css("#bar-1 li:last-child"), "style") == "--drop: 2;"
+}
