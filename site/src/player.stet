@@ -57,6 +57,7 @@ pub fn play_next_challenge() {
 pub action play(first_bar: Int) {
   restart if running
 
+  Speaker.warm_up()
   var is_finished = await perform(first_bar)
   while is_finished and (@is_looping or answer_with_challenge()) { is_finished = await perform(0) }
 }

@@ -84,3 +84,13 @@ test "a new gate clicks, and a piece rings when it's touched" {
   tab.click(css("#bar-1 li:first-child .glass"))
   expect heard() == "x 5"
 }
+
+test "notes fall due exactly a beat apart, with a rest between the bars" {
+  tab = open_three_lanes()
+  tab.type("Tempo", "120")
+  tab.click("Play my tune")
+  wait(1400ms)
+  start = Speaker.play.calls[0].args.due
+  times = Speaker.play.calls.map(call => ((call.args.due - start) * 1000.0).round())
+  expect times == [0.0, 250.0, 500.0, 1000.0, 1250.0]
+}

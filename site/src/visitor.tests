@@ -37,6 +37,8 @@ pub fn hint(tab: BrowserTab) -> Text { tab.texts(css(".hint")).join("") }
 pub data SilentSpeaker {}
 
 pub SilentSpeaker is Speaker {
+  fn warm_up(self) {}
+
   fn play(self, _sounds: [Sound], _scale: Scale, _due: F64) {}
 }
 

@@ -5,6 +5,9 @@ import ./synth { Synth }
 import ./voices { Scale }
 
 pub port Speaker {
+  // Starting up takes a moment, so a song does this before it starts to keep time.
+  warm_up()
+
   // `due` is the moment for the sounds, in seconds on the page's clock. It's now or just past.
   play(sounds: [Sound], scale: Scale, due: F64)
 }
@@ -23,17 +26,23 @@ var clock_offset = 0.0
 pub data BrowserSpeaker {}
 
 pub BrowserSpeaker is Speaker {
+  fn warm_up(self) { start_output() }
+
   fn play(self, sounds: [Sound], scale: Scale, due: F64) { play_aloud(sounds, scale, due) }
 }
 
-fn play_aloud(sounds: [Sound], scale: Scale, due: F64) {
+fn start_output() {
   if @output is none and window.supports("AudioContext") {
     context = AudioContext()
     @output = Output { context, synth: Synth(context) }
   }
 
+  if @output is some(device) and device.context.state != :running { wake(device.context) }
+}
+
+fn play_aloud(sounds: [Sound], scale: Scale, due: F64) {
+  start_output()
   device = @output else return
-  if device.context.state != :running { wake(device.context) }
 
   // The two clocks drift apart, and the audio clock stops whenever the device sleeps.
   now = device.context.current_time
