@@ -11,6 +11,8 @@ test "the first screen shows a tune, and each bar that its gates make of it" {
   expect gates(tab, 1, kind: ".swapping") == "AC BD EG"
   expect bar(tab, 1) == "5 3 8 7 4 1 6 2"
   expect bar(tab, 2) == "4 1 6 2 5 3 8 7"
+  expect gates(tab, 5) == "BE DG" and gates(tab, 5, kind: ".swapping") == "BE"
+  expect gates(tab, 4, kind: ".swapping") == "DF"
   expect bar(tab, 6) == "1 2 3 4 5 6 7 8"
 }
 

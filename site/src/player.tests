@@ -94,3 +94,17 @@ test "notes fall due exactly a beat apart, with a rest between the bars" {
   times = Speaker.play.calls.map(call => ((call.args.due - start) * 1000.0).round())
   expect times == [0.0, 250.0, 500.0, 1000.0, 1250.0]
 }
+
+test "a bar waits for its turn, and arrives during the rest before it" {
+  tab = open_three_lanes()
+  tab.type("Tempo", "60")
+  tab.click("Play my tune")
+  wait(1250ms)
+  expect tab.count(css(".sounding #bar-0, .waiting #bar-1")) == 2
+  wait(500ms)
+  expect tab.count(css(".arriving #bar-1, .waiting #bar-2")) == 2
+  wait(500ms)
+  expect tab.count(css(".played #bar-0, .sounding #bar-1, .waiting #bar-2")) == 3
+  tab.click("Stop")
+  expect tab.count(css(".sounding, .waiting")) == 0
+}
