@@ -16,6 +16,12 @@ test "the first screen shows a tune, and each bar that its gates make of it" {
   expect bar(tab, 6) == "1 2 3 4 5 6 7 8"
 }
 
+test "a gate is shown swapping only if the bar that reaches it is out of order" {
+  tab = open_tab("/#ba.ab.ab")
+  expect gates(tab, 1, kind: ".swapping") == "AB"
+  expect gates(tab, 2) == "AB" and gates(tab, 2, kind: ".swapping") == ""
+}
+
 test "the real synthesizer plays a whole song without a fault" {
   set_time_limit(120s)
   tab = open_tab("/")
