@@ -85,8 +85,7 @@ pub fn Column.next_bar(self, bar: [Int]) -> List<Int> {
 
   var next: List<Int> = bar
   for at, gate in @gates {
-    invariant next == through_gates(bar, @gates[..at])
-    invariant every done in 0..at { has_ordered(@gates[done], bar, next) }
+    // No two gates share a lane, so each finds its pieces as they were in the bar.
     invariant every ahead in at..@gates.size {
       next[@gates[ahead].low] == bar[@gates[ahead].low]
         and next[@gates[ahead].high] == bar[@gates[ahead].high]

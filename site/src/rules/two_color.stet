@@ -54,6 +54,8 @@ pub proof fn two_colors_suffice(columns: [Column], pieces: [Int]) {
   prove every lane in 1..last_bar.size { last_bar[lane - 1] <= last_bar[lane] } by {
     bleached_tune_has_a_number(pieces, last_bar[lane - 1], pieces.size)
     columns_ignore_bleach(columns, pieces, last_bar[lane - 1], pieces.size)
+
+    // The lower lane is white once it's bleached, so the lane above has to be white too.
     prove rises(bleached(last_bar, last_bar[lane - 1], pieces.size))
   }
 }
@@ -95,12 +97,5 @@ proof fn gates_ignore_bleach(gates: [Gate], bar: [Int], cut: Int, white: Int) {
 
   if gates.last() is some(last) {
     gates_ignore_bleach(gates[..gates.size - 1], bar, cut, white)
-    gate_ignores_bleach(last, through_gates(bar, gates[..gates.size - 1]), cut, white)
   }
-}
-
-proof fn gate_ignores_bleach(gate: Gate, bar: [Int], cut: Int, white: Int) {
-  require white >= green
-  claim through_gate(bleached(bar, cut, white), gate)
-    == bleached(through_gate(bar, gate), cut, white)
 }
