@@ -39,7 +39,7 @@ These are **proved** of the code in site/src/rules, for every layout and tune:
 | A gate leaves its deeper piece in its lower lane, and a lane with no gate keeps its piece. | `Column.next_bar` |
 | The verdict tries all 2ⁿ two-color tunes, and lists exactly those that come out unsorted. | `judge` |
 | If it lists none, the layout sorts every tune, in any colors. This is the zero-one principle. | `judge`, two_color.stet |
-| A counterexample really comes out unsorted, and still does when it's recolored with all the pieces. | `judge`, `challenge.next`, `in_full_color` |
+| A counterexample really comes out unsorted, and still does in full color. | `judge`, `challenge.next`, `in_full_color` |
 
 The rest is **only tested**:
 
@@ -47,6 +47,7 @@ The rest is **only tested**:
   once it's been mended. Page tests read back the glass, gates, staves, figures and notes.
 - The sound. One test renders a song with the real synthesizer and measures each note's pitch. Nobody
   has yet judged it by ear.
+- That a counterexample in full color has one of each piece, which is also checked on every use.
 - Placing, dragging, undo, saving and links.
 - The ready-made layouts, which are judged at every size, the suggested gates and the dashed ones.
 
