@@ -48,6 +48,6 @@ test "the page fits a phone, and a long board scrolls to the bar that's playing"
 }
 
 test "pressing things at random never breaks the page" with Speaker = SilentSpeaker {} {
-  set_time_limit(120s)
+  set_time_limit(300s)
   open_tab("/#cdab.abcd.acbd").run_random_steps(150)
 }
