@@ -32,13 +32,19 @@ pub type Column { pub readonly gates: List<Gate> }
     every earlier in 0..later { are_apart(@gates[earlier], @gates[later]) }
   }
 
-spec fn are_apart(a: Gate, b: Gate) -> Bool {
+pub spec fn are_apart(a: Gate, b: Gate) -> Bool {
   a.low != b.low and a.low != b.high and a.high != b.low and a.high != b.high
 }
 
 pub fn Column.new() -> Column { Column { gates: [] } }
 
-pub fn Column.gate_at(self, lane: Int) -> Gate? { @gates.first_where(gate => gate.touches(lane)) }
+pub fn Column.gate_at(self, lane: Int) -> Gate? {
+  claim every gate: Gate {
+    (result == gate) == (@gates.has(gate) and (gate.low == lane or gate.high == lane))
+  }
+
+  @gates.first_where(gate => gate.touches(lane))
+}
 
 // The gate that moves the bar's piece out of this lane, if any does.
 pub fn Column.swapping_gate(self, bar: [Int], lane: Int) -> Gate? {
@@ -78,6 +84,7 @@ pub fn Column.next_bar(self, bar: [Int]) -> List<Int> {
   claim result == through_gates(bar, @gates)
   claim is_permutation(result, bar)
   claim every gate in @gates { has_ordered(gate, bar, result) }
+  claim every gate in @gates { gate.swaps(bar) == (result[gate.low] != bar[gate.low]) }
 
   claim every lane in 0..bar.size {
     if @is_free(lane) { result[lane] == bar[lane] }

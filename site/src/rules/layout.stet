@@ -1,5 +1,5 @@
 // A layout is the lanes and their columns of gates. Each column turns one bar into the next.
-import ./column { Column, Gate, max_lanes, through_gates }
+import ./column { Column, Gate, are_apart, max_lanes, through_gates }
 
 pub const min_lanes = 2
 
@@ -19,13 +19,40 @@ pub fn Layout.gate_count(self) -> Int { @columns.sum(column => column.gates.size
 pub fn Layout.is_full(self) -> Bool { @columns.size == max_columns }
 
 pub fn Layout.gate_at(self, column: Int, lane: Int) -> Gate? {
+  claim every gate: Gate {
+    (result == gate)
+      == (gates_in(self, column).has(gate) and (gate.low == lane or gate.high == lane))
+  }
+
   (try @columns.get(column)).gate_at(lane)
+}
+
+// The claims on editing speak of the gates in each column. There are none past the last.
+spec fn gates_in(layout: Layout, at: Int) -> [Gate] {
+  if 0 <= at < layout.columns.size { layout.columns[at].gates } else { [] }
+}
+
+spec fn has_room(layout: Layout, at: Int, gate: Gate) -> Bool {
+  gate.high < layout.lanes
+    and 0 <= at <= layout.columns.size
+    and at < max_columns
+    and every other in gates_in(layout, at) { are_apart(other, gate) }
+}
+
+// The gate has joined that column, and nothing else has changed.
+spec fn has_gained(before: Layout, after: Layout, at: Int, gate: Gate) -> Bool {
+  after.columns.size == max(before.columns.size, at + 1)
+    and gates_in(after, at) == gates_in(before, at) + [gate]
+    and every other in 0..before.columns.size {
+      other == at or after.columns[other] == before.columns[other]
+    }
 }
 
 // Adds a gate to a column, or to a new one if `at` is just past the last. Returns false if there's
 // no such place, or if one of the gate's lanes is taken there.
 pub fn Layout.place(edit self, at: Int, gate: Gate) -> Bool {
-  claim if result { @columns[at].gates.has(gate) } else { identical(self, old self) }
+  claim result == has_room(old self, at, gate)
+  claim if result { has_gained(old self, self, at, gate) } else { identical(self, old self) }
   claim @lanes == old @lanes
 
   if gate.high >= @lanes or not 0 <= at <= @columns.size or at == max_columns { return false }
@@ -39,32 +66,55 @@ pub fn Layout.place(edit self, at: Int, gate: Gate) -> Bool {
 
 // Adds a gate after every gate that uses one of its lanes, and as early as that allows.
 pub fn Layout.append(edit self, gate: Gate) -> Bool {
+  spec at = (old self).first_open_column(gate)
+  claim result == (gate.high < @lanes and at < max_columns)
+  claim if result { has_gained(old self, self, at, gate) } else { identical(self, old self) }
   claim @lanes == old @lanes
 
   @place(@first_open_column(gate), gate)
 }
 
 pub fn Layout.first_open_column(self, gate: Gate) -> Int {
+  claim 0 <= result <= @columns.size
+  claim every at in result..@columns.size { @columns[at].gates.all(it => are_apart(it, gate)) }
+  claim result == 0 or @columns[result - 1].gates.any(it => not are_apart(it, gate))
+
   last_used = @columns.find_last_where(
     column => not column.is_free(gate.low) or not column.is_free(gate.high)
   )
   (last_used else -1) + 1
 }
 
+// Removes the gate that uses this lane of that column, if there is one.
 pub fn Layout.remove_gate(edit self, at: Int, lane: Int) {
-  claim @lanes == old @lanes
+  claim gates_in(self, at)
+    == gates_in(old self, at).filter(gate => gate.low != lane and gate.high != lane)
+  claim @lanes == old @lanes and @columns.size == old @columns.size
+  claim every other in 0..@columns.size { other == at or @columns[other] == (old @columns)[other] }
 
   if 0 <= at < @columns.size { @columns[at].clear_lane(lane) }
 }
 
 pub fn Layout.insert_column(edit self, at: Int) {
   claim @lanes == old @lanes
+  claim if 0 <= at <= old @columns.size and old @columns.size < max_columns {
+    @columns.size == old @columns.size + 1
+      and @columns[at].gates.is_empty()
+      and @columns[..at] + @columns[at + 1..] == old @columns
+  } else {
+    identical(self, old self)
+  }
 
   if 0 <= at <= @columns.size and not @is_full() { @columns.insert(at, Column()) }
 }
 
 pub fn Layout.remove_column(edit self, at: Int) {
   claim @lanes == old @lanes
+  claim if 0 <= at < old @columns.size {
+    @columns == (old @columns)[..at] + (old @columns)[at + 1..]
+  } else {
+    identical(self, old self)
+  }
 
   if 0 <= at < @columns.size { _ = @columns.remove(at) }
 }
@@ -72,6 +122,13 @@ pub fn Layout.remove_column(edit self, at: Int) {
 // Lanes come and go at the top. A gate goes with its lane, and so does a column that this empties.
 pub fn Layout.with_lanes(self, lanes: LaneCount) -> Layout {
   claim result.lanes == lanes
+  claim result.columns.map(column => column.gates)
+    == @columns
+      .filter(column => column.gates.is_empty() or column.gates.any(gate => gate.high < lanes))
+      .map(column => column.gates.filter(gate => gate.high < lanes))
+
+  // Adding lanes loses nothing.
+  claim if lanes >= @lanes { result.columns == @columns }
 
   var columns = List<Column>()
   for column in @columns {
