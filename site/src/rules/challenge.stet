@@ -1,5 +1,6 @@
 // Choosing a tune that defeats a layout, out of those that the verdict found.
 import ./layout { Layout, rises, through_columns }
+import ./song { is_tune }
 import ./two_color { bleached, green, numbered }
 import ./verdict { Verdict, is_defeat }
 
@@ -17,8 +18,9 @@ pub fn next(verdict: Verdict, after: Int?) -> Int? {
 // Recolors a two-color tune with one of each piece. The deep pieces take the green lanes and the
 // pale ones take the white lanes, each in falling order.
 pub fn in_full_color(layout: Layout, number: Int) -> List<Int> {
-  claim result.size == layout.lanes
+  claim is_tune(result, layout.lanes)
   claim if is_defeat(layout, number) { not rises(through_columns(result, layout.columns)) }
+  claim never panics
 
   plain = two_color.tune(layout.lanes, number)
   greens = plain.count(piece => piece == green)
@@ -28,7 +30,14 @@ pub fn in_full_color(layout: Layout, number: Int) -> List<Int> {
     invariant next_pale - next_deep == plain.size - lane - 2 * next_deep + greens
     invariant tune.size == lane
       and every done in 0..lane { (tune[done] <= greens) == (plain[done] == green) }
+    invariant every used: Int {
+      tune.count_of(used)
+        == if next_deep < used <= greens or next_pale < used <= layout.lanes { 1 } else { 0 }
+    }
 
+    // The lanes that are left have enough deep pieces and enough pale ones.
+    prove next_deep == plain[lane..].count(it => it == green)
+    prove if piece == green { next_deep > 0 and next_pale >= greens } else { next_pale > greens }
     if piece == green {
       tune.push(next_deep)
       next_deep -= 1
