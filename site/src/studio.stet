@@ -4,11 +4,10 @@ import router
 import storage
 import extra/undo
 import ./rules/advice
-import ./rules/challenge { in_full_color }
 import ./rules/layout { LaneCount, Layout, max_columns }
+import ./rules/showing { Showing }
 import ./rules/song { Song }
 import ./rules/song_text
-import ./rules/two_color
 import ./rules/verdict { judge }
 
 // This layout sorts its own tune, but is one gate short of sorting them all.
@@ -16,14 +15,17 @@ const first_song: Text = "hgecfadb.acbdegfh.aebfcgdh.abcdefgh.cedf.bedg.bcde"
 
 live saved = storage.slot("song", first_song)
 
-pub var song: Song =
+var showing = Showing(
   song_text.read(@saved.value) else song_text.read(first_song) else panic("the first song is valid")
+)
 
 var history = undo.History<Song>.new(max_steps: 200)
 
+pub live song = @showing.song
+
 // The number of a two-color tune that defeats the layout, while it's on the board in place of the
 // beachcomber's own.
-pub var challenge: Int? = none
+pub live challenge = @showing.challenge
 
 pub live layout = @song.layout
 pub live lanes = @song.layout.lanes
@@ -31,8 +33,7 @@ pub live verdict = judge(@layout)
 
 pub live idle_gates = advice.idle_gates(@layout)
 
-pub live bars =
-  @layout.bars(@challenge.map(number => two_color.tune(@lanes, number)) else @song.tune)
+pub live bars = @showing.bars()
 
 // The columns that can take a gate. Until the board is full, that includes a spare one at the end.
 pub live open_columns = min(@layout.columns.size + 1, max_columns)
@@ -67,7 +68,7 @@ fn change_to(next: Song) {
 pub fn open_shared(shared: Song) {
   if shared == @song { return }
   @history.record(@song)
-  show(shared)
+  @showing.set_song(shared)
 }
 
 pub fn go_back() {
@@ -82,25 +83,16 @@ pub fn go_forward() {
 
 // The address loses its link, or a reload would go back to the song that was shared.
 fn keep(next: Song) {
-  show(next)
+  @showing.set_song(next)
   @saved.set(song_text.write(next))
   if not router.fragment().is_empty() { router.replace("#") }
 }
 
-// A challenge stays while the gates are being worked on, and only for as long as it defeats them.
-fn show(next: Song) {
-  is_same_tune = next.tune == @song.tune
-  @song = next
-  set_challenge(if is_same_tune { @challenge } else { none })
-}
-
-pub fn set_challenge(number: Int?) {
-  @challenge = if number is some(it) and @verdict.defeats.has(it) { number } else { none }
-}
+pub fn set_challenge(number: Int?) { @showing.set_challenge(number) }
 
 // Makes the challenge into the beachcomber's own tune.
 pub fn adopt_challenge() {
-  number = @challenge else return
-  @challenge = none
-  set_tune(in_full_color(@layout, number))
+  adopted = @showing.adopted() else return
+  set_challenge(none)
+  change_to(adopted)
 }

@@ -11,6 +11,7 @@ pub fn judge(layout: Layout) -> Verdict {
   // Every two-color tune is tried, and each one that comes out unsorted is listed once.
   claim result.tried == 2.power(layout.lanes)
   claim result.defeats == range_list(0, result.tried).filter(number => is_defeat(layout, number))
+  claim every number in 0..result.tried { result.defeats.has(number) == is_defeat(layout, number) }
 
   // Any counterexample really comes out unsorted.
   claim every number in result.defeats { is_defeat(layout, number) }
