@@ -81,3 +81,16 @@ test "a press near a red grain plays that grain's tune" {
   expect bar(tab, 0) == "1 1 1 1 1 8 1 8" and heard().starts_with("1")
   expect tab.attribute(css(".chosen"), "cy") == "10.5"
 }
+
+// The sea's tune is 1 4 1 4. One link mends it, and the other takes away its last bar.
+test "the sea's tune is never heard to resolve, whenever the gates are changed" {
+  tab = open_tab("/#cdab.abcd")
+  tab.click(hear_defeat)
+  wait(each(0ms, 500ms, 1500ms, 2000ms))
+  is_mended = each(true, false)
+  tab.visit(if is_mended { "/#cdab.abcd.bc" } else { "/#cdab" })
+  wait(10s)
+  expect heard().starts_with("1") and not heard().contains("resolution")
+  expect outcome(tab).starts_with(if is_mended { "Your tune" } else { "The sea answers" })
+  expect tab.is_visible("Play my tune")
+}

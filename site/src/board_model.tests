@@ -1,0 +1,245 @@
+// These change the song in every way that the page allows, and compare all that it then shows with
+// a plain model. The model uses none of the page's own rules.
+import random
+import test_tabs { BrowserTab, css, open_tab, wait }
+import ./sound/speaker { Speaker }
+import ./visitor { SilentSpeaker, bar, finding, gates, outcome, pick }
+
+with test_tabs, Speaker = SilentSpeaker {}
+
+const lane_names = "ABCDEFGHIJKL"
+
+// A column is the names of its gates, such as "AC".
+data Model { tune: List<Int>, columns: List<List<Text>> }
+
+fn lanes_of(gate: Str) -> (Int, Int) { (Int(gate[0] - 'A'), Int(gate[1] - 'A')) }
+
+fn Model.bars(self, tune: [Int]) -> List<List<Int>> {
+  var bars: List<List<Int>> = [tune]
+  for at, column in @columns {
+    var next = copy bars[at]
+    for gate in column {
+      (low, high) = lanes_of(gate)
+      if next[low] > next[high] { next.swap(low, high) }
+    }
+
+    bars.push(next)
+  }
+
+  bars
+}
+
+fn Model.is_defeated_by(self, tune: [Int]) -> Bool { @bars(tune)[@columns.size] != tune.sorted() }
+
+fn Model.defeats(self) -> List<List<Int>> {
+  var tunes: List<List<Int>> = [[]]
+  for _ in @tune {
+    tunes = tunes.flat_map(start => [start + [1], start + [@tune.size]])
+  }
+
+  tunes.filter(tune => @is_defeated_by(tune))
+}
+
+fn Model.resize(edit self, tune: [Int]) {
+  @tune = tune
+  @columns.retain(column => column.is_empty() or column.any(gate => lanes_of(gate).1 < tune.size))
+  for edit column in @columns { column.retain(gate => lanes_of(gate).1 < tune.size) }
+}
+
+fn first_bar(tab: BrowserTab) -> List<Int> {
+  bar(tab, 0).split(' ').list().map(piece => piece.to_int() else panic("a piece has a number"))
+}
+
+fn sea_tune(tab: BrowserTab) -> List<Int>? {
+  if outcome(tab).starts_with("The sea") { first_bar(tab) } else { none }
+}
+
+fn expect_board(tab: BrowserTab, model: Model) {
+  defeats = model.defeats()
+  if sea_tune(tab) is some(tune) { expect defeats.has(tune) }
+  tune = sea_tune(tab) else model.tune
+  expect outcome(tab).contains("unsorted") == model.is_defeated_by(tune)
+  expect finding(tab).starts_with(
+    if defeats.is_empty() { "It sorts" } else { "The sea can defeat it: {defeats.size} of" }
+  )
+
+  for at, pieces in model.bars(tune) {
+    expect bar(tab, at) == pieces.map(piece => "{piece}").join(" ")
+  }
+
+  for at, column in model.columns { expect gates(tab, at + 1) == column.sorted().join(" ") }
+  expect bar(tab, model.columns.size + 1) == ""
+}
+
+// These share a tune, so that the sea's may outlast a link. The last sorts everything.
+table Link | address: Str          | columns: Str {
+  early    | "/#cdab.abcd"         | "AB CD"
+  crossed  | "/#cdab.acbd..bc"     | "AC BD..BC"
+  whole    | "/#cdab.abcd.acbd.bc" | "AB CD.AC BD.BC"
+}
+
+fn Link.model(self) -> Model {
+  columns = @columns.split('.').list().map(column => column.words().list().map(gate => Text(gate)))
+  Model { tune: [3, 4, 1, 2], columns }
+}
+
+type Step =
+  | join(column: Int, low: Int, high: Int)
+  | remove_column(Int)
+  | insert_column(Int)
+  | more_pieces
+  | fewer_pieces
+  | shuffle
+  | adopt
+  | open(Link)
+  | undo
+  | redo
+  | ask_the_sea
+  | listen
+
+// Takes a step that may change the song, on the page and in the model.
+fn change(tab: BrowserTab, edit model: Model, step: Step) {
+  size = model.tune.size
+  match step {
+    :join(column, a, b) =>
+      join(tab, edit model, column % (model.columns.size + 1), a % size, b % size)
+    :remove_column(at) if at < model.columns.size => {
+      tab.click("Options for column {at + 1}")
+      tab.click("Remove this column")
+      _ = model.columns.remove(at)
+    }
+    :insert_column(at) if at < model.columns.size => {
+      tab.click("Options for column {at + 1}")
+      tab.click("Insert a column before")
+      model.columns.insert(at, [])
+    }
+    :more_pieces if size < 6 => {
+      tab.click("More pieces")
+      model.resize(model.tune[..size / 2] + [size + 1] + model.tune[size / 2..])
+    }
+    :fewer_pieces if size > 2 => {
+      tab.click("Fewer pieces")
+      model.resize(model.tune.filter(piece => piece < size))
+    }
+    :shuffle => {
+      tab.click("Shuffle")
+      expect first_bar(tab) != model.tune and first_bar(tab).sorted() == model.tune.sorted()
+      model.tune = first_bar(tab)
+    }
+    :adopt if sea_tune(tab) is not none => {
+      tab.click("Try it in full color")
+      expect model.is_defeated_by(first_bar(tab)) and first_bar(tab).sorted() == model.tune.sorted()
+      model.tune = first_bar(tab)
+    }
+    :open(link) if tab.address() != link.address => {
+      tab.visit(link.address)
+      model = link.model()
+    }
+    else => {}
+  }
+}
+
+// Removes the gate on the first lane, or else joins it to the second if that's free.
+fn join(tab: BrowserTab, edit model: Model, at: Int, a: Int, b: Int) {
+  (first, second) = (lane_names[a..a + 1], lane_names[b..b + 1])
+  column = copy (model.columns.get(at) else [])
+  if column.any(gate => gate.contains(first)) {
+    pick(tab, ["{first}{at + 1}"])
+    model.columns[at].retain(gate => not gate.contains(first))
+    return
+  }
+
+  pick(tab, ["{first}{at + 1}", "{second}{at + 1}"])
+  tab.press("escape")
+  if a == b or column.any(gate => gate.contains(second)) { return }
+  if at == model.columns.size { model.columns.push([]) }
+  model.columns[at].push(if a < b { first + second } else { second + first })
+}
+
+// The sea's tune is already playing when the first step is taken.
+fn follow(steps: [Step]) {
+  tab = open_tab("/")
+  tab.store(:local, "song", `"cdab.abcd"`)
+  tab.reload()
+  var model = Link.early.model(), past = List<Model>(), future = List<Model>()
+  ask_the_sea(tab, model)
+  for step in steps {
+    (before, challenge) = (copy model, sea_tune(tab))
+    match step {
+      :ask_the_sea => ask_the_sea(tab, model)
+      :listen => wait(700ms)
+      :undo => retrace(tab, "Undo", edit model, edit past, edit future)
+      :redo => retrace(tab, "Redo", edit model, edit future, edit past)
+      else => {
+        change(tab, edit model, step)
+        if model != before { (past, future) = (past + [before], []) }
+      }
+    }
+
+    expect_board(tab, model)
+    if step is not :ask_the_sea and challenge is some(tune) {
+      stays = step != :adopt and model.tune == before.tune and model.is_defeated_by(tune)
+      expect sea_tune(tab) == if stays { challenge } else { none }
+    }
+  }
+}
+
+fn ask_the_sea(tab: BrowserTab, model: Model) {
+  if model.defeats().is_empty() { return }
+  tab.click(css("button.defeat"))
+  expect sea_tune(tab) is not none and tab.is_visible("Stop")
+}
+
+fn retrace(
+  tab: BrowserTab,
+  button: Str,
+  edit model: Model,
+  edit from: List<Model>,
+  edit to: List<Model>,
+) {
+  expect tab.is_disabled(button) == from.is_empty()
+  next = from.pop() else return
+  tab.click(button)
+  to.push(replace(edit model, next))
+}
+
+fn random_step(edit dice: random.Rng) -> Step {
+  (at, a, b) = (dice.below(6), dice.below(6), dice.below(6))
+  match dice.below(18) {
+    0 => :remove_column(at % 3)
+    1 => :insert_column(at % 3)
+    2 => :more_pieces
+    3 => :fewer_pieces
+    4 => :shuffle
+    5 => :adopt
+    6 => :open(Link.all[at % 3])
+    7 | 8 => :undo
+    9 => :redo
+    10 => :listen
+    11..=13 => :ask_the_sea
+    else => :join(at, a, b)
+  }
+}
+
+// A few long walks get deeper into the history than many short generated ones, in far less time.
+test "the board agrees with a plain model, and the sea's tune defeats it, after any changes" {
+  set_time_limit(120s)
+  var dice = random.new(each(0..6)), steps = List<Step>()
+  for _ in 0..40 { steps.push(random_step(edit dice)) }
+  follow(steps)
+}
+
+// The sea's first tune is 1 4 1 4, which the gate BC mends.
+test "the sea's tune leaves with any edit, undo, redo, link or resizing that ends its defeat" {
+  mend = Step.join(1, 1, 2)
+  follow(
+    each(
+      [mend],
+      [mend, :undo, :ask_the_sea, :redo],
+      [mend, :join(1, 1, 2), :ask_the_sea, :undo],
+      [:open(:crossed), :listen, :open(:whole)],
+      [:more_pieces, :ask_the_sea, :undo, :ask_the_sea, :redo],
+      [:fewer_pieces, :ask_the_sea, :undo, :ask_the_sea, :redo],
+    )
+  )
+}
