@@ -30,10 +30,8 @@ test "there's no suggestion when no place is left for a gate that would help" {
   expect suggest(layout_of(3, List.filled(24, [(0, 1)]))) is none
 }
 
-type FewLanes = Int where 2 <= it <= 6
-
 test "a gate is idle just when no two-color tune makes it swap" (
-  lanes: FewLanes,
+  lanes: LaneCount,
   pairs: List<(Lane, Lane)>,
 ) {
   layout = any_layout(lanes, pairs)
@@ -43,6 +41,15 @@ test "a gate is idle just when no two-color tune makes it swap" (
   for at, column in layout.columns {
     for gate in column.gates {
       expect idle.has(Placement { column: at, gate }) == songs.all(bars => not gate.swaps(bars[at]))
+    }
+  }
+}
+
+test "on the largest board, a gate that's repeated is idle, and the first of the two isn't" {
+  for low in 0..11 {
+    for high in low + 1..12 {
+      expect idle_gates(layout_of(12, [[(low, high)], [(low, high)]]))
+        == [Placement { column: 1, gate: Gate { low, high } }]
     }
   }
 }

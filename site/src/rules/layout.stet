@@ -32,7 +32,7 @@ spec fn gates_in(layout: Layout, at: Int) -> [Gate] {
   if 0 <= at < layout.columns.size { layout.columns[at].gates } else { [] }
 }
 
-spec fn has_room(layout: Layout, at: Int, gate: Gate) -> Bool {
+pub spec fn has_room(layout: Layout, at: Int, gate: Gate) -> Bool {
   gate.high < layout.lanes
     and 0 <= at <= layout.columns.size
     and at < max_columns

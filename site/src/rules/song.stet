@@ -86,6 +86,7 @@ proof fn count_of_lowest(tune: [Int], last: Int) {
   decreases last
   claim tune.count(piece => piece <= last) == min(last, tune.size)
 
+  // No piece is below the first, so none is counted before it.
   prove every piece in tune { piece >= 1 } by { count_of_positive(tune, piece) }
 
   if last > 0 {

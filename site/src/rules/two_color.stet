@@ -65,14 +65,14 @@ pub spec fn bleached(bar: [Int], cut: Int, white: Int) -> [Int] {
   bar.map(piece => if piece >= cut { white } else { green })
 }
 
-spec fn number_when_bleached(bar: [Int], cut: Int) -> Int {
+pub spec fn number_when_bleached(bar: [Int], cut: Int) -> Int {
   claim 0 <= result < 2.power(bar.size)
 
   first = bar.first() else return 0
   (if first >= cut { 1 } else { 0 }) + 2 * number_when_bleached(bar[1..], cut)
 }
 
-proof fn bleached_tune_has_a_number(bar: [Int], cut: Int, white: Int) {
+pub proof fn bleached_tune_has_a_number(bar: [Int], cut: Int, white: Int) {
   claim numbered(number_when_bleached(bar, cut), bar.size, white) == bleached(bar, cut, white)
 
   if bar.size > 0 { bleached_tune_has_a_number(bar[1..], cut, white) }
