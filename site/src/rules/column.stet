@@ -86,6 +86,11 @@ pub fn Column.next_bar(self, bar: [Int]) -> List<Int> {
   claim every gate in @gates { has_ordered(gate, bar, result) }
   claim every gate in @gates { gate.swaps(bar) == (result[gate.low] != bar[gate.low]) }
 
+  // The score relies on this, to click once for each swap.
+  claim every lane in 0..bar.size {
+    (result[lane] < bar[lane]) == @gates.any(gate => gate.low == lane and gate.swaps(bar))
+  }
+
   claim every lane in 0..bar.size {
     if @is_free(lane) { result[lane] == bar[lane] }
   }

@@ -1,5 +1,5 @@
 // Turns bars of glass into music. A bar is played from its bottom lane up, one piece to a beat.
-import ../rules/layout { is_rising }
+import ../rules/layout { is_rising, rises }
 
 // How the piece in a lane came to be there. Each swap makes one piece sink and one rise.
 pub type Motion = laid | stayed | sank | rose
@@ -24,6 +24,10 @@ pub fn motion(bars: [List<Int>], bar: Int, lane: Int) -> Motion {
 }
 
 pub fn sounds_at(bars: [List<Int>], at: Playhead) -> List<Sound> {
+  claim every sound: Sound {
+    result.count_of(sound) == if is_due(sound, bars, at) { 1 } else { 0 }
+  }
+
   bar = bars[at.bar]
   if at.bar == bars.size - 1 and at.beat == bar.size {
     return [if is_rising(bar) { :resolution } else { :clash }]
@@ -38,6 +42,23 @@ pub fn sounds_at(bars: [List<Int>], at: Playhead) -> List<Sound> {
 
   if at.beat == 0 { sounds.push(:downbeat) }
   sounds
+}
+
+// When each sound belongs in the song.
+spec fn is_due(sound: Sound, bars: [List<Int>], at: Playhead) -> Bool {
+  bar = bars.get(at.bar) else return false
+  now = bar.get(at.beat)
+  before = bars.get(at.bar - 1)?.get(at.beat)
+  is_ending = at.bar == bars.size - 1 and at.beat == bar.size
+  match sound {
+    :chime(piece) => now == piece and before != piece
+    :refrain(piece) => now == piece and before == piece
+    :click(lane) =>
+      lane == at.beat and now is some(deeper) and before is some(paler) and deeper < paler
+    :downbeat => at.beat == 0 and now is not none
+    :resolution => is_ending and rises(bar)
+    :clash => is_ending and not rises(bar)
+  }
 }
 
 // Returns none at the end of the song.
