@@ -41,6 +41,9 @@ fn start_output() {
 }
 
 fn play_aloud(sounds: [Sound], scale: Scale, due: F64) {
+  // The synthesizer is given just these sounds. test/listen.mjs checks that they come out.
+  claim before Synth.play(_, played, played_scale, _) { played == sounds and played_scale == scale }
+
   start_output()
   device = @output else return
 
