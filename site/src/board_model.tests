@@ -60,7 +60,11 @@ fn expect_board(tab: BrowserTab, model: Model) {
   tune = sea_tune(tab) else model.tune
   expect outcome(tab).contains("unsorted") == model.is_defeated_by(tune)
   expect finding(tab).starts_with(
-    if defeats.is_empty() { "It sorts" } else { "The sea can defeat it: {defeats.size} of" }
+    if defeats.is_empty() {
+      "It sorts"
+    } else {
+      "The sea can defeat it: {defeats.size.with_commas()} of"
+    }
   )
 
   for at, pieces in model.bars(tune) {
@@ -242,4 +246,25 @@ test "the sea's tune leaves with any edit, undo, redo, link or resizing that end
       [:fewer_pieces, :ask_the_sea, :undo, :ask_the_sea, :redo],
     )
   )
+}
+
+// These gates carry the palest piece up a lane at a time, and stop one lane short of the top.
+test "the top lanes of the largest board take gates, and are drawn and judged like the others" {
+  set_time_limit(120s)
+  var model = Model { tune: [12, 1, 2, 3, 4, 5, 6, 7, 8, 9, 10, 11], columns: [] }
+  for low in 0..10 { model.columns.push([lane_names[low..low + 2]]) }
+  tab = open_tab("/#labcdefghijk.ab.bc.cd.de.ef.fg.gh.hi.ij.jk")
+  expect_board(tab, model)
+  expect tab.texts(css(".lane-names span")).join("") == lane_names
+  expect outcome(tab) == "Your tune ends unsorted: lane K rings higher than lane L."
+  expect tab.attribute(css("figure svg"), "viewBox") == "0 0 64 64"
+
+  // Once KL has carried the palest piece to the top, IL has nothing left to do.
+  join(tab, edit model, 10, 10, 11)
+  join(tab, edit model, 11, 11, 8)
+  join(tab, edit model, 11, 9, 10)
+  expect_board(tab, model)
+  expect gates(tab, 12, kind: ".idle") == "IL" and tab.count(css(".gate.idle")) == 1
+  ask_the_sea(tab, model)
+  expect_board(tab, model)
 }

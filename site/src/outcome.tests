@@ -30,6 +30,17 @@ test "the sea doesn't answer a layout that sorts everything, or a tune that alre
   expect tab.is_visible(hear_defeat) != is_mended
 }
 
+test "with Repeat on, a lucky tune goes round, and the sea waits until it's turned off" {
+  tab = open_tab("/#bac.ab")
+  tab.click("Repeat")
+  tab.click("Play my tune")
+  wait(7s)
+  expect heard().starts_with("2 1 3 1 x 2 (3) resolution 2 1 3 1 x 2 (3) resolution 2")
+  tab.click("Repeat")
+  wait(10s)
+  expect heard().ends_with("clash") and outcome(tab).starts_with("The sea answers")
+}
+
 test "all twelve defeats can be heard in turn, and each ends unsorted" {
   tab = open_tab("/")
   tab.click(hear_defeat)

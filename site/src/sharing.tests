@@ -14,6 +14,15 @@ test "the song is still there after a reload" {
   expect gates(tab, 6) == "BC DE FG" and bar(tab, 0) == "8 7 5 3 6 1 4 2"
 }
 
+test "a change that's redone is saved again" {
+  tab = open_tab("/")
+  pick(tab, ["F6", "G6"])
+  tab.click("Undo")
+  tab.click("Redo")
+  tab.reload()
+  expect gates(tab, 6) == "BC DE FG"
+}
+
 test "a copied link opens the same song in another browser" {
   tab = open_tab("/")
   pick(tab, ["A6", "H6"])
