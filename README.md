@@ -6,10 +6,11 @@ in the page.
 
 It's written in Stet. Stet's pages are experimental, and this one has only been tried in Chromium.
 
-    stet run --watch    # serves it at http://127.0.0.1:8080 (needs Node 22.15 or later)
-    stet test           # runs the tests, some of them in Chromium
-    stet prove          # proves the claims
-    stet release        # writes the site to site/dist
+    stet run --watch       # serves it at http://127.0.0.1:8080 (needs Node 22.15 or later)
+    stet test              # runs the tests, some of them in Chromium
+    stet test --scripts    # also listens to the built page
+    stet prove             # proves the claims
+    stet release           # writes the site to site/dist
 
 ## How to use it
 
@@ -30,26 +31,46 @@ The first layout is one gate short. See if you can hear where.
 
 ## The rules that it keeps
 
-These are **proved** of the code in site/src/rules, for every layout and tune:
+These are **proved**, for every layout and tune. Most are in site/src/rules.
 
 | Rule | Where |
 |-|-|
-| Every bar contains exactly the same pieces of glass as the tune. | `Layout.bars` |
-| No lane uses two gates in one column. A column refuses a gate just when that would break this. | `Column`, `Column.add` |
+| Every bar contains exactly the same pieces of glass as the tune. | `Layout.bars`, `Showing.bars` |
+| Your own tune always has one of each piece. Changing their number keeps the order of those that stay, and can't panic. | `Song`, `Song.with_lanes` |
+| No lane uses two gates in one column. | `Column` |
 | A gate leaves its deeper piece in its lower lane, and a lane with no gate keeps its piece. | `Column.next_bar` |
+| A gate is refused just when one of its lanes is taken, or the board has no such place. Placing or removing one changes nothing else. | `Layout.place`, `append`, `remove_gate` |
+| Inserting or removing a column leaves the others as they were. Removing lanes takes only their gates, and any column that this empties. | `Layout.insert_column`, `remove_column`, `with_lanes` |
 | The verdict tries all 2ⁿ two-color tunes, and lists exactly those that come out unsorted. | `judge` |
 | If it lists none, the layout sorts every tune, in any colors. This is the zero-one principle. | `judge`, two_color.stet |
-| A counterexample really comes out unsorted, and still does in full color. | `judge`, `challenge.next`, `in_full_color` |
+| If it lists any, the sea has a tune to play, and the board accepts it. | `challenge.next`, `Showing.set_challenge` |
+| The sea's tune always defeats the layout that's on the board with it, whatever changed the song and whenever. It outlasts a change just when it still does, and your own tune is the same. | `Showing`, `Showing.set_song` |
+| In full color, that tune has one of each piece and still comes out unsorted. Taking it up can't panic. | `in_full_color`, `Showing.adopted` |
+| The gates to be dashed are exactly those that no two-color tune makes swap, and then no other tune does either. | `idle_gates`, bit_bars.stet |
+| A suggested gate has a free place to go. | `suggest` |
+| On each beat, a piece that moved chimes, one that stayed is the refrain, and a swap clicks once. The last bar resolves if it's sorted, and clashes if it isn't. | `score.sounds_at`, `Column.next_bar` |
+| What's played aloud reaches the synthesizer unchanged, if it reaches it at all. This relies on Stet's experimental model of a page. | `play_aloud` |
+
+The proofs stop at those values. They don't say that a control calls the right rule, or that the
+answer is drawn or heard. And they rule out a panic only where the table says so.
+
+Two things are **checked at run time**, and would stop just that one change: that a shuffled or
+dragged tune has one of each piece, and that a new layout has as many lanes as the tune.
 
 The rest is **only tested**:
 
-- That the page draws and plays those bars and that verdict, and takes a counterexample off the board
-  once it's been mended. Page tests read back the glass, gates, staves, figures and notes.
-- The sound. One test renders a song with the real synthesizer and measures each note's pitch. Nobody
-  has yet judged it by ear.
-- That a counterexample in full color has one of each piece, which is also checked on every use.
-- Placing, dragging, undo, saving and links.
-- The ready-made layouts, which are judged at every size, the suggested gates and the dashed ones.
+- That the page draws those bars, gates, dashes and that verdict. Page tests read back the glass,
+  gates, staves, figures and notes.
+- That the controls, undo, redo and links make the right change. board_model.tests takes random
+  steps on up to six lanes while the song plays, and compares the page with a plain model after each.
+  One fixed case does the same on twelve. Dragging and saving have examples of their own.
+- That the player takes each beat in turn and in time, answers a lucky tune, and stops when the sea's
+  tune is mended.
+- The sound. Tests check the tones of each voice, and measure pitches, clicks and the refrain in the
+  saved file. test/listen.mjs measures them in what the built page plays aloud, with a stand-in for
+  the audio device and the clock. No test hears a real loudspeaker, and nobody has yet judged it by ear.
+- That a song reads back from its link as it was written. Whatever is read keeps the proved rules.
+- The ready-made layouts, which are judged at every size, and that suggested gates help.
 
 The "fewest gates" figures are published results. Tests show that each can be reached, and nothing
 here shows that it can't be beaten.
