@@ -45,11 +45,11 @@ These are **proved**, for every layout and tune. Most are in site/src/rules.
 | If it lists none, the layout sorts every tune, in any colors. This is the zero-one principle. | `judge`, two_color.stet |
 | If it lists any, the sea has a tune to play, and the board accepts it. | `challenge.next`, `Showing.set_challenge` |
 | The sea's tune always defeats the layout that's on the board with it, whatever changed the song and whenever. It outlasts a change just when it still does, and your own tune is the same. | `Showing`, `Showing.set_song` |
-| In full color, that tune has one of each piece and still comes out unsorted. Taking it up can't panic. | `in_full_color`, `Showing.adopted` |
+| In full color, that tune has one of each piece and still comes out unsorted. Recoloring it can't panic. | `in_full_color`, `Showing.adopted` |
 | The gates to be dashed are exactly those that no two-color tune makes swap, and then no other tune does either. | `idle_gates`, bit_bars.stet |
 | A suggested gate has a free place to go. | `suggest` |
 | On each beat, a piece that moved chimes, one that stayed is the refrain, and a swap clicks once. The last bar resolves if it's sorted, and clashes if it isn't. | `score.sounds_at`, `Column.next_bar` |
-| What's played aloud reaches the synthesizer unchanged, if it reaches it at all. This relies on Stet's experimental model of a page. | `play_aloud` |
+| The speaker never hands the synthesizer anything but the sounds that it was given. That it hands them over at all is only tested. This relies on Stet's experimental model of a page. | `play_aloud` |
 
 The proofs stop at those values. They don't say that a control calls the right rule, or that the
 answer is drawn or heard. And they rule out a panic only where the table says so.
