@@ -69,3 +69,8 @@ pub fn choose_layout(tab: BrowserTab, title: Str) {
   tab.click("Layouts")
   tab.click(css(".choice b", text: title))
 }
+
+// Whether the browser's storage has the song that's written this way, under any key.
+pub fn is_stored(tab: BrowserTab, song: Str) -> Bool {
+  tab.stored_keys(:local).any(key => (tab.stored(:local, key) else "").contains("\"{song}\""))
+}
