@@ -24,8 +24,11 @@ It's written in Stet. Stet's pages are experimental, and this one has only been 
   is on. You can also ask for one at any time, and take it up in full color.
 - **Layouts** has four classic networks, an empty board and a puzzle. "Add a gate for me" helps with
   any of them, though it won't always reach the fewest gates.
-- **Keep it.** The tune and gates are saved in the browser, and fit in a link. Opening a link doesn't
-  replace what's saved until you change something. The sound can be saved as a WAV file.
+- **Keep it.** The tune and gates are saved in the browser, and fit in a link. The sound can be saved
+  as a WAV file.
+- **Other songs.** A change replaces only the song that it was made to. Opening a link saves nothing,
+  and if you change that song, or work in two tabs, your others wait at the end of Layouts. The page
+  opens with the one that you changed last.
 
 The first layout is one gate short. See if you can hear where.
 
@@ -63,7 +66,9 @@ The rest is **only tested**:
   gates, staves, figures and notes.
 - That the controls, undo, redo and links make the right change. board_model.tests takes random
   steps on up to six lanes while the song plays, and compares the page with a plain model after each.
-  One fixed case does the same on twelve. Dragging and saving have examples of their own.
+  One fixed case does the same on twelve. Dragging has examples of its own.
+- That no saved song is lost. saving_model.tests has two tabs take turns at changes, links, undo, redo
+  and reloads.
 - That the player takes each beat in turn and in time, answers a lucky tune, and stops when the sea's
   tune is mended.
 - The sound. Tests check the tones of each voice, and measure pitches, clicks and the refrain in the
@@ -78,7 +83,8 @@ here shows that it can't be beaten.
 ## The code
 
 site/src/rules has the rules and their proofs, and site/src/sound has the score and the synthesizer.
-Beside them, studio.stet, pegs.stet and player.stet hold the state, and most other files are views.
+Beside them, studio.stet, saving.stet, pegs.stet and player.stet hold the state, and most other files
+are views.
 
 The page uses Stet's look, icons, menus, toasts, tooltips, shortcuts, extra/undo, and extra/sortable
 with its dragging. It leaves two parts that might have fit. extra/zoomable pans by dragging, which on

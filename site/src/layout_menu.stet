@@ -1,8 +1,10 @@
-// The menu of ready-made layouts.
+// The menu of ready-made layouts, and of the saved songs that aren't on the board.
 import icons { Icon }
 import widgets/menus
 import ./rules/layout { Layout }
 import ./rules/patterns { Pattern }
+import ./rules/song { Song }
+import ./saving
 import ./studio
 
 // Every gate of the smallest layout is needed, so there's always something to mend.
@@ -35,7 +37,24 @@ pub view LayoutMenu() {
         <Choice title={pattern.title} note={pattern.note}/>
       </menus.MenuItem>
     }
+    <SavedSongs/>
   </menus.Menu>
+}
+
+view SavedSongs() {
+  live others = saving.songs.filter(song => song != studio.song)
+
+  if not @others.is_empty() { <hr/> }
+  for at, song in @others key at {
+    <menus.MenuItem class="saved" on.click={studio.open(song)}>
+      <Choice title="Your song {song.tune.map(piece => "{piece}").join(" ")}" note={size_of(song)}/>
+    </menus.MenuItem>
+  }
+}
+
+fn size_of(song: Song) -> Text {
+  gates = song.layout.gate_count().with_noun("gate", "gates")
+  "Saved with {gates} in {song.layout.columns.size.with_noun("column", "columns")}"
 }
 
 view Choice(title: Str, note: Str) {

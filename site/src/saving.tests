@@ -1,6 +1,6 @@
-import test_tabs { BrowserTab, open_tab }
+import test_tabs { BrowserTab, open_tab, role }
 import ./sound/speaker { Speaker }
-import ./visitor { SilentSpeaker, bar, is_stored, pick }
+import ./visitor { SilentSpeaker, bar, choose_layout, gates, is_stored, pick, saved_songs }
 
 with test_tabs, Speaker = SilentSpeaker {}
 
@@ -35,4 +35,44 @@ test "going between links with Undo and Redo doesn't replace one's own song" {
   for button in each(["Undo"][..], ["Undo", "Undo", "Redo"][..]) { tab.click(button) }
   expect bar(tab, 0) == "3 4 1 2"
   expect is_stored(tab, mended) and bar(open_tab("/"), 0) == "8 7 5 3 6 1 4 2"
+}
+
+const still_saved = "Your other song is still saved. It’s under Layouts."
+
+test "one's own song can be taken up again after a friend's, and is then changed in its place" {
+  open_and_mend().close()
+  tab = open_tab("/#cdab.abcd")
+  pick(tab, ["B2", "C2"])
+  expect tab.is_visible(still_saved)
+  tab.reload()
+  expect bar(tab, 0) == "3 4 1 2"
+  expect saved_songs(tab) == ["Your song 8 7 5 3 6 1 4 2 Saved with 19 gates in 6 columns"]
+  choose_layout(tab, "Your song 8 7 5 3 6 1 4 2")
+  tab.reload()
+  expect gates(tab, 6) == "BC DE FG"
+  pick(tab, ["B6"])
+  expect saved_songs(tab) == ["Your song 3 4 1 2 Saved with 3 gates in 2 columns"]
+}
+
+test "working on one song leaves no others behind" {
+  tab = open_and_mend()
+  for button in ["Shuffle", "More pieces", "Undo", "Undo", "Undo", "Redo"] { tab.click(button) }
+  expect saved_songs(tab) == [] and not tab.is_visible(still_saved) and tab.address() == "/"
+}
+
+test "a song that another tab saved is kept, even if this tab wasn't told" {
+  tab = open_and_mend()
+  tab.store(:local, "song", `"bac.ab"`, is_heard: false)
+  tab.click("Shuffle")
+  expect saved_songs(tab) == ["Your song 2 1 3 Saved with 1 gate in 1 column"]
+}
+
+test "when the storage is full, the saved song stays, and the address keeps the new one" {
+  tab = open_and_mend()
+  tab.visit("/#cdab.abcd")
+  tab.set_storage_full(true)
+  pick(tab, ["B2", "C2"])
+  expect tab.is_visible(role(:alert))
+  tab.reload()
+  expect gates(tab, 2) == "BC" and is_stored(tab, mended)
 }

@@ -3,7 +3,7 @@
 import random
 import test_tabs { BrowserTab, css, open_tab }
 import ./sound/speaker { Speaker }
-import ./visitor { SilentSpeaker, bar, choose_layout, gates, is_stored, pick }
+import ./visitor { SilentSpeaker, bar, choose_layout, gates, is_stored, pick, saved_songs }
 
 with test_tabs, Speaker = SilentSpeaker {}
 
@@ -110,5 +110,12 @@ test "a song stays saved until it's changed, and a new tab opens with the one ch
     expect visit.tab.stored(:local, "song") == "\"{saved[saved.size - 1]}\""
   }
 
-  expect song_on(open_tab("/")) == saved.last()
+  // The menu offers the rest, newest first, and no others.
+  tab = open_tab("/")
+  expect song_on(tab) == saved.pop() and saved_songs(tab).size == saved.size
+  tab.click("Layouts")
+  if saved.last() is some(newest) {
+    tab.click(css(".saved:nth-child(1 of .saved)"))
+    expect song_on(tab) == newest
+  }
 }

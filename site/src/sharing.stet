@@ -10,7 +10,7 @@ task open_link {
 
   if router.fragment().is_empty() { return }
   if song_text.read(router.fragment()) is some(song) {
-    studio.open_shared(song)
+    studio.open(song)
   } else {
     toasts.show(
       "That link is damaged, so its song couldn’t be opened.",

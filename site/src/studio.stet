@@ -1,7 +1,6 @@
 // The song that's on the board.
 import random
 import router
-import storage
 import extra/undo
 import ./rules/advice
 import ./rules/layout { LaneCount, Layout, max_columns }
@@ -9,17 +8,19 @@ import ./rules/showing { Showing }
 import ./rules/song { Song }
 import ./rules/song_text
 import ./rules/verdict { judge }
+import ./saving
 
-// This layout sorts its own tune, but is one gate short of sorting them all.
-const first_song: Text = "hgecfadb.acbdegfh.aebfcgdh.abcdefgh.cedf.bedg.bcde"
+var showing = Showing(saving.opening_song)
 
-live saved = storage.slot("song", first_song)
+// Whether the song on the board was opened, as from a link, and not made by changing the one
+// before.
+var was_opened = false
 
-var showing = Showing(
-  song_text.read(@saved.value) else song_text.read(first_song) else panic("the first song is valid")
-)
+data Version { song: Song, was_opened: Bool }
 
-var history = undo.History<Song>.new(max_steps: 200)
+live version = Version { song: @song, was_opened: @was_opened }
+
+var history = undo.History<Version>.new(max_steps: 200)
 
 pub live song = @showing.song
 
@@ -59,33 +60,41 @@ pub fn shuffle() {
 
 fn change_to(next: Song) {
   if next == @song { return }
-  @history.record(@song)
-  keep(next)
+  @history.record(@version)
+  show(Version { song: next, was_opened: false }, is_change: true)
 }
 
-// A song from a link isn't saved until it's changed, so looking at a friend's doesn't lose one's
-// own.
-pub fn open_shared(shared: Song) {
-  if shared == @song { return }
-  @history.record(@song)
-  @showing.set_song(shared)
+// Opening a song saves nothing, and nor does undoing or redoing that.
+pub fn open(other: Song) {
+  if other == @song { return }
+  @history.record(@version)
+  show(Version { song: other, was_opened: true }, is_change: false)
 }
 
 pub fn go_back() {
-  var earlier = copy @song
-  if @history.undo(edit earlier) { keep(earlier) }
+  var earlier = copy @version
+  if @history.undo(edit earlier) { show(earlier, is_change: not @was_opened) }
 }
 
 pub fn go_forward() {
-  var later = copy @song
-  if @history.redo(edit later) { keep(later) }
+  var later = copy @version
+  if @history.redo(edit later) { show(later, is_change: not later.was_opened) }
 }
 
-// The address loses its link, or a reload would go back to the song that was shared.
-fn keep(next: Song) {
-  @showing.set_song(next)
-  @saved.set(song_text.write(next))
-  if not router.fragment().is_empty() { router.replace("#") }
+fn show(next: Version, is_change: Bool) {
+  is_opening_song = if is_change {
+    saving.save_change(@song, next.song)
+  } else {
+    next.song == saving.opening_song
+  }
+
+  @showing.set_song(next.song)
+  @was_opened = next.was_opened
+
+  // The address has a link only where a reload would need one to bring back this song.
+  link = song_text.write(next.song)
+  needed = if is_opening_song { "" } else { link }
+  if router.fragment() != link and router.fragment() != needed { router.replace("#{needed}") }
 }
 
 pub fn set_challenge(number: Int?) { @showing.set_challenge(number) }

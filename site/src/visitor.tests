@@ -74,3 +74,11 @@ pub fn choose_layout(tab: BrowserTab, title: Str) {
 pub fn is_stored(tab: BrowserTab, song: Str) -> Bool {
   tab.stored_keys(:local).any(key => (tab.stored(:local, key) else "").contains("\"{song}\""))
 }
+
+// The saved songs that the Layouts menu offers.
+pub fn saved_songs(tab: BrowserTab) -> List<Text> {
+  tab.click("Layouts")
+  offered = tab.texts(css(".saved"))
+  tab.press("escape")
+  offered
+}
