@@ -45,6 +45,16 @@ test "looking at a link doesn't lose one's own song" {
   expect gates(visit, 6) == "BC DE FG"
 }
 
+test "the browser's Back leaves a link for one's own song, and Forward returns to it" {
+  tab = open_tab("/")
+  pick(tab, ["F6", "G6"])
+  tab.visit(four_lanes)
+  tab.back()
+  expect gates(tab, 6) == "BC DE FG"
+  tab.forward()
+  expect bar(tab, 0) == "3 4 1 2"
+}
+
 test "changes to a shared song survive a reload" {
   tab = open_tab(four_lanes)
   pick(tab, ["B3"])
