@@ -1,5 +1,5 @@
-// Two tabs of one browser take turns at random. Whatever they do, a saved song may only be replaced
-// by a change to that same song.
+// These take random steps that change songs and move between them, and check what is saved and
+// what the address leads to.
 import random
 import test_tabs { BrowserTab, css, open_tab }
 import ./sound/speaker { Speaker }
@@ -90,6 +90,7 @@ fn random_step(edit dice: random.Rng) -> Step {
   }
 }
 
+// Two tabs of one browser take turns. Only a change to a saved song may replace it.
 test "a song stays saved until it's changed, and a new tab opens with the one changed last" {
   set_time_limit(120s)
   var dice = random.new(each(0..6))
@@ -117,5 +118,36 @@ test "a song stays saved until it's changed, and a new tab opens with the one ch
   if saved.last() is some(newest) {
     tab.click(css(".saved:nth-child(1 of .saved)"))
     expect song_on(tab) == newest
+  }
+}
+
+// A second tab at the same address stands in for a reload, which would empty the history.
+test "the address always leads to the song on the board" {
+  set_time_limit(120s)
+  var dice = random.new(each(0..4))
+  tab = open_tab("/")
+  tab.store(:local, "song", "\"{links[0]}\"")
+  tab.reload()
+  var behind = 0, ahead = 0
+  for _ in 0..25 {
+    match dice.below(5) {
+      0 | 1 if behind > 0 => {
+        tab.back()
+        (behind, ahead) = (behind - 1, ahead + 1)
+      }
+      2 if ahead > 0 => {
+        tab.forward()
+        (behind, ahead) = (behind + 1, ahead - 1)
+      }
+      else => {
+        step = random_step(edit dice)
+        if step is :open(song) and tab.address() != "/#{song}" { (behind, ahead) = (behind + 1, 0) }
+        press(tab, step)
+      }
+    }
+
+    twin = open_tab(tab.address())
+    expect song_on(twin) == song_on(tab)
+    twin.close()
   }
 }
