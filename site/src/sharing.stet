@@ -3,13 +3,15 @@ import browser
 import router
 import widgets/toasts
 import ./rules/song_text
+import ./saving
 import ./studio
 
-task open_link {
+task follow_address {
   restart on router.fragment()
 
-  if router.fragment().is_empty() { return }
-  if song_text.read(router.fragment()) is some(song) {
+  if router.fragment().is_empty() {
+    studio.open(saving.opening_song)
+  } else if song_text.read(router.fragment()) is some(song) {
     studio.open(song)
   } else {
     toasts.show(
