@@ -21,3 +21,14 @@ test "the shortcuts do what the guide says" {
   tab.press("ctrl+shift+z")
   expect bar(tab, 0) == shuffled
 }
+
+test "a key that's held down shuffles once, so one Undo brings back the tune" {
+  tab = open_tab("/")
+  tab.focus("Shuffle")
+  key = each("s", "enter")
+  tab.key_down(key)
+  for _ in 0..3 { tab.key_repeat(key) }
+  tab.key_up(key)
+  tab.click("Undo")
+  expect bar(tab, 0) == "8 7 5 3 6 1 4 2"
+}
