@@ -32,3 +32,15 @@ test "a key that's held down shuffles once, so one Undo brings back the tune" {
   tab.click("Undo")
   expect bar(tab, 0) == "8 7 5 3 6 1 4 2"
 }
+
+// The history has steps on both sides, so that every shortcut has something to do twice.
+test "only the shortcuts that step through a list go on while they're held" {
+  command = commands[each(0..commands.size)]
+  tab = open_tab("/#cdab.abcd")
+  for key in ["s", "s", "s", "s", "ctrl+z", "ctrl+z"] { tab.press(key) }
+  keys = command.keys.replace("mod", "ctrl").split('+').list()
+  for key in keys { tab.key_down(key) }
+  pressed = tab.screen()
+  tab.key_repeat(keys[keys.size - 1])
+  expect (tab.screen() != pressed) == (command.id is :undo | :redo | :defeat)
+}
