@@ -20,6 +20,9 @@ var listener = Listener()
 pub fn press(event: KeyEvent) {
   if event.key == "Escape" { pegs.cancel() }
   shortcut = @listener.press(event, commands) else return
+
+  // A held key would make a switch flicker, and its shuffles would crowd all else out of Undo.
+  if event.repeat and shortcut is not :undo | :redo | :defeat { return }
   match shortcut {
     :play => player.toggle_playing()
     :defeat => player.play_next_challenge()

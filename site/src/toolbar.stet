@@ -9,7 +9,7 @@ import ./studio
 pub view Toolbar() {
   <div class="toolbar">
     <PieceCount/>
-    <button class="ghost" on.click={studio.shuffle()}><Icon name={icons.shuffle}/>"Shuffle"</button>
+    <ShuffleButton/>
     <LayoutMenu/>
     <div class="group" role="group" aria-label="History">
       <IconButton
@@ -26,6 +26,13 @@ pub view Toolbar() {
       />
     </div>
   </div>
+}
+
+// A browser goes on clicking for as long as Enter is held, and each shuffle is a step of Undo.
+view ShuffleButton() {
+  <button class="ghost" on.click={studio.shuffle()} on.keydown.enter={if event.repeat { event.prevent_default() }}>
+    <Icon name={icons.shuffle}/>"Shuffle"
+  </button>
 }
 
 view PieceCount() {
