@@ -1,6 +1,6 @@
-import test_tabs { open_tab, role }
+import test_tabs { css, open_tab, role }
 import ./sound/speaker { Speaker }
-import ./visitor { SilentSpeaker, bar, outcome }
+import ./visitor { SilentSpeaker, bar, heard, outcome, peg }
 
 with test_tabs, Speaker = SilentSpeaker {}
 
@@ -43,4 +43,10 @@ test "only the shortcuts that step through a list go on while they're held" {
   pressed = tab.screen()
   tab.key_repeat(keys[keys.size - 1])
   expect (tab.screen() != pressed) == (command.id is :undo | :redo | :defeat)
+}
+
+test "the keyboard can ring one piece, and changes nothing by it" {
+  tab = open_tab("/")
+  tab.press_in(peg("A2"), "r")
+  expect heard() == "5" and tab.is_disabled("Undo")
 }
