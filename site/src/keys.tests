@@ -50,3 +50,21 @@ test "the keyboard can ring one piece, and changes nothing by it" {
   tab.press_in(peg("A2"), "r")
   expect heard() == "5" and tab.is_disabled("Undo")
 }
+
+test "each piece that a click can ring, the keyboard rings alike" {
+  tab = open_tab("/#cab.ac.ab")
+  is_seas_tune = each(false, true)
+  if is_seas_tune {
+    for key in ["d", "p"] { tab.press(key) }
+  }
+
+  for at in (if is_seas_tune { 0 } else { 1 })..=2 {
+    for lane, name in ["A", "B", "C"] {
+      before = Speaker.play.calls.size
+      tab.click(css("#bar-{at} li:nth-child({lane + 1}) .glass"))
+      tab.press_in(peg("{name}{at + 1}"), "r")
+      sounds = Speaker.play.calls[before..].map(call => call.args.sounds)
+      expect sounds.size == 2 and sounds[0] == sounds[1]
+    }
+  }
+}
