@@ -15,7 +15,8 @@ It's written in Stet. Stet's pages are experimental, and this one has only been 
 ## How to use it
 
 - **Play.** Each stack of glass is a bar, played from lane A upward. Deep green is lowest and white
-  is highest. A swap clicks, and a piece that stayed in its lane hums as the refrain.
+  is highest. A swap clicks, and a piece that stayed in its lane hums as the refrain. To hear one
+  piece, click it in a later bar, or press R on the peg after it.
 - **Arrange the tune** by dragging the first stack, or shuffle it. There can be 2 to 12 pieces.
 - **Place a gate** by picking two pegs in one column, or by dragging between them. Pick a gate's end
   to remove it, or drag the end to move it. A column's number opens its menu. There can be 24 columns.

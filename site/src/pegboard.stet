@@ -4,6 +4,7 @@ import page
 import extra/sortable/dragging
 import ./drawing { lane_name }
 import ./pegs { Peg }
+import ./player
 import ./studio
 
 var last_focused = Peg { column: 0, lane: 0 }
@@ -13,6 +14,9 @@ live tab_stop = nearest_peg(@last_focused.column, @last_focused.lane)
 fn nearest_peg(column: Int, lane: Int) -> Peg {
   Peg { column: column.clamp(0, studio.open_columns - 1), lane: lane.clamp(0, studio.lanes - 1) }
 }
+
+// Rings the piece that arrives at the keyboard's peg, as a click on that piece would.
+pub fn ring_piece() { player.ring(:chime(studio.bars[@tab_stop.column][@tab_stop.lane])) }
 
 fn id_of(peg: Peg) -> HtmlName { "peg-{lane_name(peg.lane)}{peg.column + 1}" }
 
