@@ -35,6 +35,13 @@ test "a copied link opens the same song in another browser" {
   expect gates(friend, 6) == "AH BC DE" and bar(friend, 0) == bar(tab, 0)
 }
 
+test "a link that's copied while the sea's tune is on the board doesn't claim to have it" {
+  tab = open_tab("/")
+  tab.press("d")
+  tab.click("Copy link")
+  expect tab.is_visible("Copied a link to the gates and your own tune, but not the sea’s.")
+}
+
 test "looking at a link doesn't lose one's own song" {
   tab = open_tab("/")
   pick(tab, ["F6", "G6"])
