@@ -42,6 +42,18 @@ test "a link that's copied while the sea's tune is on the board doesn't claim to
   expect tab.is_visible("Copied a link to the gates and your own tune, but not the sea’s.")
 }
 
+test "the page says that a link has this tune just when a friend would see the same one" {
+  tab = open_tab(each("/", "/#cdab.abcd"))
+  if each(false, true) { tab.press("d") }
+  next = each("Mute", "Shuffle", "Add a gate for me", "Try it in full color", "Back to my tune")
+  if tab.is_visible(next) { tab.click(next) }
+  tab.click("Copy link")
+  link = tab.copied() else panic("nothing was copied")
+  friend = open_tab("/#{link.cut('#').1 else ""}", browser: "friend")
+  expect tab.is_visible("Copied a link to this tune and its gates.")
+    == (bar(friend, 0) == bar(tab, 0))
+}
+
 test "looking at a link doesn't lose one's own song" {
   tab = open_tab("/")
   pick(tab, ["F6", "G6"])
