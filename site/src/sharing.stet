@@ -26,9 +26,15 @@ pub action copy_link() {
   skip if running
 
   text = song_text.write(studio.song)
+  contents = if studio.challenge is none {
+    "this tune and its gates"
+  } else {
+    "the gates and your own tune, but not the sea’s"
+  }
+
   router.replace("#{text}")
   if await Clipboard.write(window.location.href) {
-    toasts.show("Copied a link to this tune and its gates.", kind: :success)
+    toasts.show("Copied a link to {contents}.", kind: :success)
   } else {
     toasts.show("This browser wouldn’t copy the link, but it’s in the address bar.")
   }
