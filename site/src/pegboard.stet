@@ -16,7 +16,9 @@ fn nearest_peg(column: Int, lane: Int) -> Peg {
 }
 
 // Rings the piece that arrives at the keyboard's peg, as a click on that piece would.
-pub fn ring_piece() { player.ring(:chime(studio.bars[@tab_stop.column][@tab_stop.lane])) }
+pub fn ring_piece() {
+  player.ring(:chime(studio.bars[@tab_stop.column][@tab_stop.lane]))
+}
 
 fn id_of(peg: Peg) -> HtmlName { "peg-{lane_name(peg.lane)}{peg.column + 1}" }
 

@@ -30,7 +30,11 @@ pub view Toolbar() {
 
 // A browser goes on clicking for as long as Enter is held, and each shuffle is a step of Undo.
 view ShuffleButton() {
-  <button class="ghost" on.click={studio.shuffle()} on.keydown.enter={if event.repeat { event.prevent_default() }}>
+  <button
+    class="ghost"
+    on.click={studio.shuffle()}
+    on.keydown.enter={if event.repeat { event.prevent_default() }}
+  >
     <Icon name={icons.shuffle}/>"Shuffle"
   </button>
 }
