@@ -15,10 +15,18 @@ pub fn next(verdict: Verdict, after: Int?) -> Int? {
   verdict.defeats.first()
 }
 
+// Bleaching the tune from some piece up gives back the two-color tune that has this number.
+pub spec fn is_recoloring(tune: [Int], number: Int) -> Bool {
+  any cut: Int {
+    bleached(tune, cut, tune.size) == numbered(number, tune.size, tune.size)
+  }
+}
+
 // Recolors a two-color tune with one of each piece. The deep pieces take the green lanes and the
 // pale ones take the white lanes, each in falling order.
 pub fn in_full_color(layout: Layout, number: Int) -> List<Int> {
   claim is_tune(result, layout.lanes)
+  claim is_recoloring(result, number)
   claim if is_defeat(layout, number) { not rises(through_columns(result, layout.columns)) }
   claim never panics
 

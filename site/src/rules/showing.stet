@@ -1,5 +1,5 @@
 // What the board is showing: a song, and perhaps a tune of the sea's in place of the song's own.
-import ./challenge { in_full_color }
+import ./challenge { in_full_color, is_recoloring }
 import ./layout { Layout, rises, through_columns }
 import ./song { Song }
 import ./two_color { numbered }
@@ -69,6 +69,7 @@ pub fn Showing.adopted(self) -> Song? {
     song.layout == @song.layout and not rises(through_columns(song.tune, song.layout.columns))
   }
 
+  claim if result is some(song) and @challenge is some(number) { is_recoloring(song.tune, number) }
   claim never panics
 
   @song.with_tune(in_full_color(@song.layout, try @challenge))

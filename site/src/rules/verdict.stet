@@ -23,6 +23,9 @@ pub fn judge(layout: Layout) -> Verdict {
     }
   }
 
+  // And a layout is only said to fail if some tune really defeats it.
+  claim result.sorts_everything() or any number in 0..result.tried { is_defeat(layout, number) }
+
   tried = two_color.count(layout.lanes)
   var defeats = List<Int>()
   for number in 0..tried {
