@@ -26,6 +26,16 @@ test "suggestions alone build a layout that sorts everything" {
   expect judge(layout).sorts_everything()
 }
 
+// The claims would let `suggest` give up at any time, and the page would then blame a full board.
+test "from any layout, suggestions go on until it sorts everything or the board is full" (
+  lanes: LaneCount,
+  pairs: List<(Lane, Lane)>,
+) {
+  var layout = any_layout(lanes, pairs)
+  while suggest(layout) is some(placement) { expect layout.place(placement.column, placement.gate) }
+  expect judge(layout).sorts_everything() or layout.is_full()
+}
+
 test "there's no suggestion when no place is left for a gate that would help" {
   expect suggest(layout_of(3, List.filled(24, [(0, 1)]))) is none
 }
