@@ -12,6 +12,21 @@ It's written in Stet. Stet's pages are experimental, and this one has only been 
     stet prove             # proves the claims
     stet release           # writes the site to site/dist
 
+## Questions for the owner
+
+The spec leaves these open. Each gives what the page does today.
+
+- **Should the sea answer by itself more often?** It plays a defeat when asked, or after your tune has
+  played through and come out sorted. An edit alone plays nothing, and with Repeat on it never answers.
+- **Should Undo outlast a reload?** It keeps 200 steps, in memory. Choosing a layout or removing a piece
+  is a change like any other, so after a reload the gates that it took are gone.
+- **Should saved songs have names, or a way to be deleted?** Each link that you change adds one to
+  Layouts for good, and a limit would lose the oldest. Without names, two songs that become identical
+  are one song from then on, so the next change or Undo replaces both.
+- **Must a save outlast a crash?** A browser that's killed can lose the last minute of changes.
+- **Should a suggested gate never add red grains?** It aims for fewer different last bars. On random
+  layouts, about one suggestion in forty lets more tunes through unsorted, until later ones mend that.
+
 ## How to use it
 
 - **Play.** Each stack of glass is a bar, played from lane A upward. Deep green is lowest and white
@@ -46,10 +61,10 @@ These are **proved**, for every layout and tune. Most are in site/src/rules.
 | A gate is refused just when one of its lanes is taken, or the board has no such place. Placing or removing one changes nothing else. | `Layout.place`, `append`, `remove_gate` |
 | Inserting or removing a column leaves the others as they were. Removing lanes takes only their gates, and any column that this empties. | `Layout.insert_column`, `remove_column`, `with_lanes` |
 | The verdict tries all 2ⁿ two-color tunes, and lists exactly those that come out unsorted. | `judge` |
-| If it lists none, the layout sorts every tune, in any colors. This is the zero-one principle. | `judge`, two_color.stet |
-| If it lists any, the sea has a tune to play, and the board accepts it. | `challenge.next`, `Showing.set_challenge` |
+| It says that a layout sorts everything just when it does, in any colors. This is the zero-one principle. | `judge`, two_color.stet |
+| If it lists any tunes, the sea has a tune to play, and the board accepts it. | `challenge.next`, `Showing.set_challenge` |
 | The sea's tune always defeats the layout that's on the board with it, whatever changed the song and whenever. It outlasts a change just when it still does, and your own tune is the same. | `Showing`, `Showing.set_song` |
-| In full color, that tune has one of each piece and still comes out unsorted. Recoloring it can't panic. | `in_full_color`, `Showing.adopted` |
+| In full color, that tune has one of each piece, with the paler ones where it had white, and still comes out unsorted. Recoloring it can't panic. | `in_full_color`, `Showing.adopted` |
 | The gates to be dashed are exactly those that no two-color tune makes swap, and then no other tune does either. | `idle_gates`, bit_bars.stet |
 | A suggested gate has a free place to go. | `suggest` |
 | On each beat, a piece that moved chimes, one that stayed is the refrain, and a swap clicks once. The last bar resolves if it's sorted, and clashes if it isn't. | `score.sounds_at`, `Column.next_bar` |
@@ -58,8 +73,9 @@ These are **proved**, for every layout and tune. Most are in site/src/rules.
 The proofs stop at those values. They don't say that a control calls the right rule, or that the
 answer is drawn or heard. And they rule out a panic only where the table says so.
 
-Two things are **checked at run time**, and would stop just that one change: that a shuffled or
-dragged tune has one of each piece, and that a new layout has as many lanes as the tune.
+Two rules are **checked at run time**, and would stop just that one change: that a shuffled or
+dragged tune has one of each piece, and that a new layout has as many lanes as the tune. Many indexes are
+checked as the page runs too, and `stet review --guards` lists them.
 
 The rest is **only tested**:
 
@@ -69,14 +85,15 @@ The rest is **only tested**:
   steps on up to six lanes while the song plays, and compares the page with a plain model after each.
   One fixed case does the same on twelve. Dragging has examples of its own.
 - That no saved song is lost. saving_model.tests has two tabs take turns at changes, links, undo, redo
-  and reloads.
+  and reloads. It also checks that one tab's address leads to its song, through Back and Forward.
 - That the player takes each beat in turn and in time, answers a lucky tune, and stops when the sea's
   tune is mended.
 - The sound. Tests check the tones of each voice, and measure pitches, clicks and the refrain in the
   saved file. test/listen.mjs measures them in what the built page plays aloud, with a stand-in for
   the audio device and the clock. No test hears a real loudspeaker, and nobody has yet judged it by ear.
 - That a song reads back from its link as it was written. Whatever is read keeps the proved rules.
-- The ready-made layouts, which are judged at every size, and that suggested gates help.
+- The ready-made layouts, which are judged at every size, and that suggested gates go on until
+  the layout sorts everything or the board is full.
 
 The "fewest gates" figures are published results. Tests show that each can be reached, and nothing
 here shows that it can't be beaten.
