@@ -12,21 +12,6 @@ It's written in Stet. Stet's pages are experimental, and this one has only been 
     stet prove             # proves the claims
     stet release           # writes the site to site/dist
 
-## Questions for the owner
-
-The spec leaves these open. Each gives what the page does today.
-
-- **Should the sea answer by itself more often?** It plays a defeat when asked, or after your tune has
-  played through and come out sorted. An edit alone plays nothing, and with Repeat on it never answers.
-- **Should Undo outlast a reload?** It keeps 200 steps, in memory. Choosing a layout or removing a piece
-  is a change like any other, so after a reload the gates that it took are gone.
-- **Should saved songs have names, or a way to be deleted?** Each link that you change adds one to
-  Layouts for good, and a limit would lose the oldest. Without names, two songs that become identical
-  are one song from then on, so the next change or Undo replaces both.
-- **Must a save outlast a crash?** A browser that's killed can lose the last minute of changes.
-- **Should a suggested gate never add red grains?** It aims for fewer different last bars. On random
-  layouts, about one suggestion in forty lets more tunes through unsorted, until later ones mend that.
-
 ## How to use it
 
 - **Play.** Each stack of glass is a bar, played from lane A upward. Deep green is lowest and white
@@ -48,7 +33,33 @@ The spec leaves these open. Each gives what the page does today.
 
 The first layout is one gate short. See if you can hear where.
 
-## The rules that it keeps
+## Rules and limits
+
+Two things must always hold:
+
+- **A saved song is replaced only by a change that you make to that very song, and disappears only
+  when you delete it.**
+- **The sea never takes the board by itself while you're holding a piece.**
+
+Songs:
+
+- Each of the six ready-made choices in Layouts opens a new song with your tune, which is saved only
+  once you change it. A reload still shows it, and Undo returns to the song that you left. Choosing the
+  layout that's already on the board does nothing. Shuffle and the number of pieces change the same song.
+- Saved songs have no names. Each one that Layouts offers can be deleted, and the page asks first. That
+  leaves the board and every other song alone. If a deleted song is still on the board in another tab,
+  or Undo brings it there, changing it saves it anew.
+- With no link, the page opens with the saved song that was changed last, or the first song if there's none.
+- Undo keeps 200 steps, and doesn't outlast a reload.
+- A save needn't outlast a crash. A browser that's killed can lose the last minute of changes.
+
+The sea and the suggestions:
+
+- The sea plays a defeat when asked, or after your tune has played through and come out sorted. An edit
+  plays no defeat, and nor does Repeat.
+- A suggested gate may add red grains on the way to a layout that sorts.
+
+## What's proved and what's tested
 
 These are **proved**, for every layout and tune. Most are in site/src/rules.
 
