@@ -1,6 +1,8 @@
 import test_tabs { BrowserTab, open_tab, role }
 import ./sound/speaker { Speaker }
-import ./visitor { SilentSpeaker, bar, choose_layout, gates, is_stored, pick, saved_songs }
+import ./visitor {
+  SilentSpeaker, bar, choose_layout, gate_count, gates, is_stored, pick, saved_songs,
+}
 
 with test_tabs, Speaker = SilentSpeaker {}
 
@@ -75,4 +77,28 @@ test "when the storage is full, the saved song stays, and the address keeps the 
   expect tab.is_visible(role(:alert))
   tab.reload()
   expect gates(tab, 2) == "BC" and is_stored(tab, mended)
+}
+
+const solved = "Your song 3 4 1 2 Saved with 5 gates in 3 columns"
+
+fn open_and_solve() -> BrowserTab {
+  tab = open_tab("/#cdab.abcd.acbd")
+  pick(tab, ["B3", "C3"])
+  tab
+}
+
+test "Undo in one song leaves another that was identical" {
+  open_and_solve().close()
+  tab = open_and_solve()
+  tab.click("Undo")
+  expect gate_count(tab) == 4 and saved_songs(tab) == [solved]
+  tab.reload()
+  expect gate_count(tab) == 4 and saved_songs(tab) == [solved]
+}
+
+test "a further gate in one song leaves another that was identical" {
+  open_and_solve().close()
+  tab = open_and_solve()
+  pick(tab, ["A4", "B4"])
+  expect gate_count(tab) == 6 and saved_songs(tab) == [solved]
 }

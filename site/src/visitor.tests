@@ -23,6 +23,8 @@ pub fn gates(tab: BrowserTab, column: Int, kind: Str = ".gate") -> Text {
   found.sorted().join(" ")
 }
 
+pub fn gate_count(tab: BrowserTab) -> Int { tab.count(css(".gate")) }
+
 // A peg is named by its lane and its column, as in "F6".
 pub fn peg(name: Str) -> Text { css("#peg-{name}") }
 
