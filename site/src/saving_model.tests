@@ -3,19 +3,27 @@
 import random
 import test_tabs { BrowserTab, css, open_tab }
 import ./sound/speaker { Speaker }
-import ./visitor { SilentSpeaker, bar, choose_layout, gates, is_stored, pick, saved_songs }
+import ./visitor { SilentSpeaker, bar, choose_layout, gates, pick, saved_songs, stored_songs }
 
 with test_tabs, Speaker = SilentSpeaker {}
 
 // The first is also the song that's saved at the start.
 const links: List<Text> = ["cab.ab", "cdab.ac.bd", "bac.bc", "dcba"]
 
-// A step of a tab's history either changed a song, or opened another.
-data Move { from: Text, to: Text, is_change: Bool }
+// Adding gates to the first of these makes the others, so their songs are often identical.
+const close_links: List<Text> = ["cab.ab", "cab.ab.ac", "cab.ab.ac.ac"]
 
-data Visit { tab: BrowserTab, past: List<Move> = [], future: List<Move> = [] }
-
-type Step = shuffle | add_gate | clear | resize | open(Text) | undo | redo | reload
+type Step =
+  | shuffle
+  | add_gate
+  | clear
+  | resize
+  | open(Text)
+  | open_saved(Int)
+  | copy_link
+  | undo
+  | redo
+  | reload
 
 fn column_count(tab: BrowserTab) -> Int { tab.count(css(".stage:not(.first):not(.spare)")) }
 
@@ -39,42 +47,114 @@ fn press(tab: BrowserTab, step: Step) {
     :clear => choose_layout(tab, "Bare sand")
     :resize => tab.click(if tab.is_visible("3 pieces") { "More pieces" } else { "Fewer pieces" })
     :open(song) => if tab.address() != "/#{song}" { tab.visit("/#{song}") }
+    :open_saved(at) => {
+      tab.click("Layouts")
+      tab.click(css(".saved:nth-child({at + 1} of .saved)"))
+    }
+    :copy_link => tab.click("Copy link")
     :undo => if tab.is_enabled("Undo") { tab.click("Undo") }
     :redo => if tab.is_enabled("Redo") { tab.click("Redo") }
     :reload => tab.reload()
   }
 }
 
-// Takes the step, and returns what it did to the song on the board.
-fn Visit.follow(edit self, step: Step) -> Move? {
-  from = song_on(@tab)
-  press(@tab, step)
-  to = song_on(@tab)
+// The number says which song this is, and the text is how it stands.
+data Work { number: Int, text: Text }
+
+// A step of a tab's history either changed a song, or opened another.
+data Move { back_to: Work, is_change: Bool }
+
+data Visit { tab: BrowserTab, work: Work, past: List<Move> = [], future: List<Move> = [] }
+
+// The saved song that was changed last comes first.
+data Model { saved: List<Work> = [], songs_begun: Int = 0 }
+
+fn Model.begin(edit self, text: Str) -> Work {
+  @songs_begun += 1
+  Work { number: @songs_begun, text }
+}
+
+fn Model.open(edit self, link: Str) -> Work {
+  if link.is_empty() { return @saved[0] }
+  @saved.first_where(work => work.text == link) else @begin(link)
+}
+
+// A song that isn't saved the way that this tab has it goes on as a new one.
+fn Model.change(edit self, work: Work, text: Str) -> Work {
+  changed = if @saved.has(work) { Work { ..work, text } } else { @begin(text) }
+  @saved = [changed] + @saved.filter(other => other.number != changed.number)
+  changed
+}
+
+fn Model.offered(self, visit: Visit) -> List<Work> { @saved.filter(work => work != visit.work) }
+
+fn Visit.move_to(edit self, work: Work, is_change: Bool) {
+  if work == @work { return }
+  @past.push(Move { back_to: replace(edit @work, work), is_change })
+  @future.clear()
+}
+
+fn Model.retrace(edit self, edit work: Work, edit from: List<Move>, edit to: List<Move>) {
+  move = from.pop() else return
+  to.push(Move { ..move, back_to: work })
+  work = if move.is_change { @change(work, move.back_to.text) } else { move.back_to }
+}
+
+// Takes the step on the page and in the model.
+fn Model.follow(edit self, edit visit: Visit, step: Step) {
+  offered = @offered(visit)
+  if step is :open_saved(at) and at >= offered.size { return }
+  link = Text(visit.tab.address().cut('#').1 else "")
+  press(visit.tab, step)
+  shown = song_on(visit.tab)
   match step {
-    :undo => {
-      undone = try @past.pop()
-      @future.push(undone)
-      expect to == undone.from
-      Move { from, to, is_change: undone.is_change }
-    }
-    :redo => {
-      redone = try @future.pop()
-      @past.push(redone)
-      expect to == redone.to
-      redone
-    }
-    :reload => {
-      self = Visit { tab: @tab }
-      none
-    }
-    else => {
-      if to == from { return none }
-      move = Move { from, to, is_change: step is not :open(_) }
-      @past.push(move)
-      @future.clear()
-      move
+    :open(other) => if other != link { visit.move_to(@open(other), is_change: false) }
+    :open_saved(at) => visit.move_to(offered[at], is_change: false)
+    :copy_link => {}
+    :undo => @retrace(edit visit.work, edit visit.past, edit visit.future)
+    :redo => @retrace(edit visit.work, edit visit.future, edit visit.past)
+    :reload => visit = @arrive(visit.tab, link)
+    :shuffle | :add_gate | :clear | :resize => if shown != visit.work.text {
+      visit.move_to(@change(visit.work, shown), is_change: true)
     }
   }
+
+  expect shown == visit.work.text
+}
+
+// From a link that the page opened with, Undo leads to the song that was changed last.
+fn Model.arrive(edit self, tab: BrowserTab, link: Str) -> Visit {
+  var visit = Visit { tab, work: @open("") }
+  visit.move_to(@open(link), is_change: false)
+  visit
+}
+
+fn menu_line(work: Work) -> Text {
+  parts = work.text.split('.').list()
+  tune = parts[0].bytes.map(letter => "{letter - 'a' + 1}").join(" ")
+  gate_count = (parts[1..].sum(column => column.size) / 2).with_noun("gate", "gates")
+  "Your song {tune} Saved with {gate_count} in {(parts.size - 1).with_noun("column", "columns")}"
+}
+
+// Two tabs of one browser take turns at the steps.
+fn take_turns(edit dice: random.Rng, steps: [Step]) {
+  first = open_tab("/")
+  first.store(:local, "shelf", "\{\"songs\":[\"{links[0]}\"]\}")
+  first.store(:local, "song", "\"{links[0]}\"")
+  first.reload()
+  var model = Model { saved: [Work { number: 0, text: links[0] }] }
+  var visits = [model.arrive(first, ""), model.arrive(open_tab("/"), "")]
+  for step in steps {
+    edit visit = visits[dice.below(2)]
+    model.follow(edit visit, step)
+    expect stored_songs(visit.tab) == model.saved.map(work => work.text)
+    expect saved_songs(visit.tab) == model.offered(visit).map(menu_line)
+  }
+
+  var newcomer = model.arrive(open_tab("/"), "")
+  expect song_on(newcomer.tab) == newcomer.work.text
+  expect saved_songs(newcomer.tab) == model.offered(newcomer).map(menu_line)
+  model.follow(edit newcomer, :open_saved(0))
 }
 
 fn random_step(edit dice: random.Rng) -> Step {
@@ -90,35 +170,30 @@ fn random_step(edit dice: random.Rng) -> Step {
   }
 }
 
-// Two tabs of one browser take turns. Only a change to a saved song may replace it.
+fn step_among_twins(edit dice: random.Rng) -> Step {
+  match dice.below(16) {
+    0..=3 => :add_gate
+    4..=6 => :open(close_links[dice.below(close_links.size)])
+    7 | 8 => :open_saved(dice.below(3))
+    9 => :copy_link
+    10..=13 => :undo
+    14 => :redo
+    else => :reload
+  }
+}
+
 test "a song stays saved until it's changed, and a new tab opens with the one changed last" {
   set_time_limit(120s)
-  var dice = random.new(each(0..6))
-  first = open_tab("/")
-  first.store(:local, "song", "\"{links[0]}\"")
-  first.reload()
-  var visits = [Visit { tab: first }, Visit { tab: open_tab("/") }]
+  var dice = random.new(each(0..6)), steps = List<Step>()
+  for _ in 0..40 { steps.push(random_step(edit dice)) }
+  take_turns(edit dice, steps)
+}
 
-  // These are in the order that they were last changed.
-  var saved: List<Text> = [links[0]]
-  for _ in 0..40 {
-    edit visit = visits[dice.below(2)]
-    if visit.follow(random_step(edit dice)) is some(move) and move.is_change {
-      saved = saved.filter(song => song != move.from and song != move.to) + [move.to]
-    }
-
-    for song in saved { expect is_stored(visit.tab, song) }
-    expect visit.tab.stored(:local, "song") == "\"{saved[saved.size - 1]}\""
-  }
-
-  // The menu offers the rest, newest first, and no others.
-  tab = open_tab("/")
-  expect song_on(tab) == saved.pop() and saved_songs(tab).size == saved.size
-  tab.click("Layouts")
-  if saved.last() is some(newest) {
-    tab.click(css(".saved:nth-child(1 of .saved)"))
-    expect song_on(tab) == newest
-  }
+test "a change, Undo or Redo affects only its own song, however many are identical" {
+  set_time_limit(120s)
+  var dice = random.new(each(0..6)), steps = List<Step>()
+  for _ in 0..50 { steps.push(step_among_twins(edit dice)) }
+  take_turns(edit dice, steps)
 }
 
 // A second tab at the same address stands in for a reload, which would empty the history.

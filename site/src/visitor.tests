@@ -1,4 +1,5 @@
 // Helpers that the page tests share.
+import json { Json }
 import test_tabs { BrowserTab, css }
 import ./sound/score { Sound }
 import ./sound/speaker { Speaker }
@@ -75,6 +76,14 @@ pub fn choose_layout(tab: BrowserTab, title: Str) {
 // Whether the browser's storage has the song that's written this way, under any key.
 pub fn is_stored(tab: BrowserTab, song: Str) -> Bool {
   tab.stored_keys(:local).any(key => (tab.stored(:local, key) else "").contains("\"{song}\""))
+}
+
+data StoredShelf { songs: List<Text> = [] }
+StoredShelf is Json
+
+// All the songs that the browser's storage has on its shelf, in order.
+pub fn stored_songs(tab: BrowserTab) -> List<Text> {
+  json.decode<StoredShelf>(tab.stored(:local, "shelf") else "\{\}").songs
 }
 
 // The saved songs that the Layouts menu offers.
