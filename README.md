@@ -43,6 +43,11 @@ Two things must always hold:
 
 Songs:
 
+- Two songs stay two, even while they're identical, and a change, Undo or Redo affects only its own. If
+  two tabs change the same song, both results are kept, and they're two songs from then on.
+- A link that exactly matches a saved song opens that song, or the one changed last if several match.
+  That means the same tune, and the same gates in each column. Any other link opens a new song, which is
+  saved once you change it. Reloading an address that has a link goes by the same rule.
 - Each of the six ready-made choices in Layouts opens a new song with your tune, which is saved only
   once you change it. A reload still shows it, and Undo returns to the song that you left. Choosing the
   layout that's already on the board does nothing. Shuffle and the number of pieces change the same song.

@@ -42,11 +42,12 @@ pub view LayoutMenu() {
 }
 
 view SavedSongs() {
-  live others = saving.songs.filter(song => song != studio.song)
+  live others = saving.works.filter(work => work != studio.work)
 
   if not @others.is_empty() { <hr/> }
-  for at, song in @others key at {
-    <menus.MenuItem class="saved" on.click={studio.open(song)}>
+  for at, work in @others key at {
+    song = work.song
+    <menus.MenuItem class="saved" on.click={studio.open(work)}>
       <Choice title="Your song {song.tune.map(piece => "{piece}").join(" ")}" note={size_of(song)}/>
     </menus.MenuItem>
   }

@@ -1,47 +1,84 @@
 // The songs that are saved in the browser. A change replaces only the song that it was made to, so
 // changing a friend's song, or one in another tab, leaves the others as they were.
 import json { Json }
+import page
 import storage
 import widgets/toasts
+import ./rules/collection { Collection, Entry }
 import ./rules/song { Song }
 import ./rules/song_text
 
 // This layout sorts its own tune, but is one gate short of sorting them all.
 const first_song: Text = "hgecfadb.acbdegfh.aebfcgdh.abcdefgh.cedf.bedg.bcde"
 
-// The newest song comes first. Each is kept as text, so one that can't be read spoils no other.
-data Shelf { songs: List<Text> = [] }
+// One particular song, as opposed to any that has its tune and gates. It has no entry until it's
+// been saved.
+pub data Work { song: Song, entry: Entry? = none }
+
+// The newest song comes first. Each is kept as text, so one that can't be read spoils no other. The
+// ids have a list of their own, so that an older version of the page can still read the songs.
+data Shelf { songs: List<Text> = [], ids: List<Text> = [] }
 Shelf is Json
 
 live shelf = storage.slot("shelf", Shelf {})
-live last_changed = storage.slot("song", first_song)
 
-// An older version of the page saves its one song without putting it on the shelf.
-fn Shelf.with_song(self, song: Text?) -> List<Text> {
-  if song is some(text) and not @songs.has(text) { [text] + @songs } else { @songs }
+// Older versions keep the song that was changed last here, and perhaps not on the shelf.
+const loose_key = "song"
+live loose_song = storage.slot(loose_key, first_song)
+
+// A song that was saved without an id gets one that every tab agrees on.
+fn Shelf.collection(self, loose: Text?) -> Collection {
+  var entries =
+    List.filled_by(@songs.size, at => Entry { id: @ids.get(at) else "{at}", text: @songs[at] })
+  if loose is some(text) and not @songs.has(text) { entries.insert(0, Entry { id: text, text }) }
+  Collection { entries }
 }
 
-pub live songs = @shelf.value.with_song(@last_changed.found).filter_map(song_text.read)
+pub live works = @shelf.value.collection(@loose_song.found).entries.filter_map(read_work)
+
+fn read_work(entry: Entry) -> Work? { Work { song: try song_text.read(entry.text), entry } }
 
 // The song that the page opens with, when its address has no link.
-pub live opening_song = song_text.read(@last_changed.value)
-  else song_text.read(first_song)
-  else panic("the first song is valid")
+pub live opening_work: Work = @works.first_where(work => work.entry?.text == @loose_song.found)
+  else @works.first()
+  else Work { song: song_text.read(first_song) else panic("the first song is valid") }
 
-// Returns false if the browser wouldn't save it.
-pub fn save_change(from: Song, to: Song) -> Bool {
-  (before, after) = (song_text.write(from), song_text.write(to))
-  @last_changed.read_again()
-  last = copy @last_changed.found
-  @shelf.change(it => {
-    it.songs = [after] + it.with_song(last).filter(text => text != before and text != after)
-  })
+// A link can't say whose song it is, so it opens the newest saved one that it matches.
+pub fn linked_work(song: Song) -> Work {
+  @works.first_where(work => work.song.tune == song.tune and work.song.layout.matches(song.layout))
+    else Work { song }
+}
 
-  if @shelf.has_failed { return false }
-  @last_changed.set(after)
-  if last is some(text) and text != before and text != after {
+// Whether a reload would need a link to bring back this song.
+pub fn needs_link(work: Work) -> Bool { @shelf.has_failed or work != @opening_work }
+
+pub fn save_change(from: Work, to: Song) -> Work {
+  (text, new_id) = (song_text.write(to), page.uuid())
+  (newest, entry) =
+    change_collection(it => (copy it.entries.first(), it.save(from.entry, text, new_id)))
+  if newest is not none and newest != from.entry and not @shelf.has_failed {
     toasts.show("Your other song is still saved. It’s under Layouts.")
   }
 
-  not @last_changed.has_failed
+  Work { song: to, entry }
+}
+
+fn change_collection<R: Owned>(make_change: pure fn(edit Collection) -> R) -> R {
+  @loose_song.read_again()
+  loose = copy @loose_song.found
+  answer = @shelf.change(it => {
+    var collection = it.collection(loose)
+    changed = make_change(edit collection)
+    it.songs = collection.entries.map(entry => entry.text)
+    it.ids = collection.entries.map(entry => entry.id)
+    changed
+  })
+
+  // If it stayed, the loose song would come back once its place on the shelf had changed.
+  if loose is not none and not @shelf.has_failed {
+    _ = Storage.set(:local, loose_key, none)
+    @loose_song.read_again()
+  }
+
+  answer
 }

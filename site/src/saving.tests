@@ -1,7 +1,7 @@
-import test_tabs { BrowserTab, open_tab, role }
+import test_tabs { BrowserTab, css, open_blank_tab, open_tab, role }
 import ./sound/speaker { Speaker }
 import ./visitor {
-  SilentSpeaker, bar, choose_layout, gate_count, gates, is_stored, pick, saved_songs,
+  SilentSpeaker, bar, choose_layout, gate_count, gates, is_stored, pick, saved_songs, stored_songs,
 }
 
 with test_tabs, Speaker = SilentSpeaker {}
@@ -101,4 +101,62 @@ test "a further gate in one song leaves another that was identical" {
   tab = open_and_solve()
   pick(tab, ["A4", "B4"])
   expect gate_count(tab) == 6 and saved_songs(tab) == [solved]
+}
+
+test "a link opens the saved song that it matches, or the one changed last if several do" {
+  open_and_solve().close()
+  pick(open_tab("/#ba"), ["A1", "B1"])
+  open_and_solve().close()
+  tab = open_tab(each("/#cdab.abcd.acbd.bc", "/#cdab.cdab.acbd.bc"))
+  pick(tab, ["B3"])
+  expect stored_songs(tab) == ["cdab.abcd.acbd.", "ba.ab", "cdab.abcd.acbd.bc"]
+}
+
+test "the older of two identical songs can be chosen and changed, even after its link is copied" {
+  open_and_solve().close()
+  pick(open_tab("/#ba"), ["A1", "B1"])
+  tab = open_and_solve()
+  choose_layout(tab, "Your song 3 4 1 2")
+  tab.click("Copy link")
+  pick(tab, ["B3"])
+  expect stored_songs(tab) == ["cdab.abcd.acbd.", "cdab.abcd.acbd.bc", "ba.ab"]
+}
+
+test "two tabs that change one song in different ways keep both results" {
+  first = open_and_mend()
+  second = open_tab("/")
+  pick(first, ["A7", "B7"])
+  pick(second, ["A1"])
+  tab = open_tab("/")
+  expect gate_count(tab) == 18
+  expect saved_songs(tab) == ["Your song 8 7 5 3 6 1 4 2 Saved with 20 gates in 7 columns"]
+  second.click("Undo")
+  first.click("Undo")
+  expect stored_songs(tab) == [mended, mended]
+}
+
+test "songs that were saved without ids open in the same order, and are changed in their places" {
+  tab = open_blank_tab()
+  tab.store(:local, "shelf", `{"songs":["bac.ab","cdab","damaged","ba.ab"]}`)
+  tab.store(:local, "song", `"bac.ab"`)
+  tab.visit("/")
+  expect bar(tab, 0) == "2 1 3"
+  expect saved_songs(tab) == [
+    "Your song 3 4 1 2 Saved with 0 gates in 0 columns",
+    "Your song 2 1 Saved with 1 gate in 1 column",
+  ]
+  other = open_tab("/#ba.ab")
+  pick(other, ["A2", "B2"])
+  pick(tab, ["B2", "C2"])
+  pick(other, ["A3", "B3"])
+  expect stored_songs(tab) == ["ba.ab.ab.ab", "bac.ab.bc", "cdab", "damaged"]
+}
+
+test "once the storage has room again, a song is saved in its own place" {
+  tab = open_and_solve()
+  tab.set_storage_full(true)
+  pick(tab, ["A4", "B4"])
+  tab.set_storage_full(false)
+  pick(tab, ["C4", "D4"])
+  expect stored_songs(tab) == ["cdab.abcd.acbd.bc.abcd"] and tab.address() == "/"
 }

@@ -7,12 +7,14 @@ import ./saving
 import ./studio
 
 task follow_address {
-  restart on router.fragment()
+  restart on router.fragment(), router.arrival
 
+  // The page's own link is for the song that's on the board, though another may match it.
+  if router.arrival == :replaced { return }
   if router.fragment().is_empty() {
-    studio.open(saving.opening_song)
+    studio.open(saving.opening_work)
   } else if song_text.read(router.fragment()) is some(song) {
-    studio.open(song)
+    studio.open(saving.linked_work(song))
   } else {
     toasts.show(
       "That link is damaged, so its song couldn’t be opened.",

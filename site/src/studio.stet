@@ -3,26 +3,29 @@ import random
 import router
 import extra/undo
 import ./rules/advice
+import ./rules/collection { Entry }
 import ./rules/layout { LaneCount, Layout, max_columns }
 import ./rules/showing { Showing }
 import ./rules/song { Song }
 import ./rules/song_text
 import ./rules/verdict { judge }
-import ./saving
+import ./saving { Work }
 
-var showing = Showing(saving.opening_song)
+var showing = Showing(saving.opening_work.song)
+var entry: Entry? = saving.opening_work.entry
 
 // Whether the song on the board was opened, as from a link, and not made by changing the one
 // before.
 var was_opened = false
 
-data Version { song: Song, was_opened: Bool }
+data Version { work: Work, was_opened: Bool }
 
-live version = Version { song: @song, was_opened: @was_opened }
+live version = Version { work: @work, was_opened: @was_opened }
 
 var history = undo.History<Version>.new(max_steps: 200)
 
 pub live song = @showing.song
+pub live work = Work { song: @song, entry: @entry }
 
 // The number of a two-color tune that defeats the layout, while it's on the board in place of the
 // beachcomber's own.
@@ -61,14 +64,14 @@ pub fn shuffle() {
 fn change_to(next: Song) {
   if next == @song { return }
   @history.record(@version)
-  show(Version { song: next, was_opened: false }, is_change: true)
+  show(Version { work: Work { ..@work, song: next }, was_opened: false }, is_change: true)
 }
 
 // Opening a song saves nothing, and nor does undoing or redoing that.
-pub fn open(other: Song) {
-  if other == @song { return }
+pub fn open(other: Work) {
+  if other == @work { return }
   @history.record(@version)
-  show(Version { song: other, was_opened: true }, is_change: false)
+  show(Version { work: other, was_opened: true }, is_change: false)
 }
 
 pub fn go_back() {
@@ -81,19 +84,16 @@ pub fn go_forward() {
   if @history.redo(edit later) { show(later, is_change: not later.was_opened) }
 }
 
+// A change is always to the song that's on the board, whatever entry the history remembers.
 fn show(next: Version, is_change: Bool) {
-  is_opening_song = if is_change {
-    saving.save_change(@song, next.song)
-  } else {
-    next.song == saving.opening_song
-  }
-
-  @showing.set_song(next.song)
+  shown = if is_change { saving.save_change(@work, next.work.song) } else { next.work }
+  @showing.set_song(shown.song)
+  @entry = shown.entry
   @was_opened = next.was_opened
 
   // The address has a link only where a reload would need one to bring back this song.
-  link = song_text.write(next.song)
-  needed = if is_opening_song { "" } else { link }
+  link = song_text.write(shown.song)
+  needed = if saving.needs_link(shown) { link } else { "" }
   if router.fragment() != link and router.fragment() != needed { router.replace("#{needed}") }
 }
 

@@ -18,6 +18,13 @@ pub fn Layout.gate_count(self) -> Int { @columns.sum(column => column.gates.size
 
 pub fn Layout.is_full(self) -> Bool { @columns.size == max_columns }
 
+// Unlike `==`, this ignores the order in which a column's gates were placed, which nobody can see.
+pub fn Layout.matches(self, other: Layout) -> Bool {
+  @lanes == other.lanes and @columns.map(gates_from_bottom) == other.columns.map(gates_from_bottom)
+}
+
+fn gates_from_bottom(column: Column) -> List<Gate> { column.gates.sorted_by(gate => gate.low) }
+
 pub fn Layout.gate_at(self, column: Int, lane: Int) -> Gate? {
   claim every gate: Gate {
     (result == gate)

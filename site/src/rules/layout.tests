@@ -43,3 +43,12 @@ test "a lane takes its gates with it, and a column that was already empty stays"
   expect layout.with_lanes(3) == layout_of(3, [[(0, 1)], [], [(1, 2)]])
   expect layout.with_lanes(5).columns == layout.columns
 }
+
+test "layouts match if each column has the same gates, in whatever order they were placed" {
+  layout = layout_of(4, [[(0, 1), (2, 3)], [(1, 2)]])
+  expect layout.matches(layout_of(4, [[(2, 3), (0, 1)], [(1, 2)]]))
+  expect not layout.matches(layout_of(4, [[(0, 1), (2, 3)], [(1, 3)]]))
+  expect not layout.matches(layout_of(4, [[(1, 2)], [(0, 1), (2, 3)]]))
+  expect not layout.matches(layout_of(4, [[(0, 1), (2, 3)], [(1, 2)], []]))
+  expect not layout.matches(layout.with_lanes(5))
+}

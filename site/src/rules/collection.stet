@@ -1,0 +1,33 @@
+// The saved songs, and what a change does to them.
+
+// The id tells a song from others that are identical, and the text is how it stood when it was
+// saved. So a tab whose entry is no longer here knows that the song has gone on without it.
+pub data Entry { id: Text, text: Text }
+
+// The song that was changed last comes first.
+pub data Collection { entries: List<Entry> }
+
+// Saves a change to the song that was last seen as `from`. If that entry isn't here, the result is
+// a song of its own, with the new id.
+pub fn Collection.save(edit self, from: Entry?, text: Str, new_id: Str) -> Entry {
+  claim result.text == text
+  claim if from is some(entry) and (old @entries).find(entry) is some(at) {
+    result.id == entry.id and @entries == [result] + (old @entries)[..at] + (old @entries)[at + 1..]
+  } else {
+    result.id == new_id and @entries == [result] + old @entries
+  }
+
+  // No other song is lost, whatever its tune and gates.
+  claim every other in old @entries { from == other or @entries.has(other) }
+
+  id = if from is some(entry) and @remove(entry) { entry.id[..] } else { new_id }
+  saved = Entry { id, text }
+  @entries.insert(0, saved)
+  saved
+}
+
+fn Collection.remove(edit self, entry: Entry) -> Bool {
+  at = @entries.find(entry) else return false
+  _ = @entries.remove(at)
+  true
+}
