@@ -62,6 +62,8 @@ The sea and the suggestions:
 
 - The sea plays a defeat when asked, or after your tune has played through and come out sorted. An edit
   plays no defeat, and nor does Repeat.
+- If you're holding a piece when the song ends, by keyboard or pointer, the song just ends, and the sea
+  doesn't answer that time. A piece that you've clicked is held until you put it down or press Escape.
 - A suggested gate may add red grains on the way to a layout that sorts.
 
 ## What's proved and what's tested

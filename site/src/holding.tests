@@ -6,18 +6,19 @@ import ./visitor { SilentSpeaker, bar, heard, outcome }
 with test_tabs, Speaker = SilentSpeaker {}
 
 test "a piece that's held as the song ends can still be put down, or put back" {
+  set_time_limit(120s)
   tab = open_tab("/")
   tab.click("Play my tune")
   tab.focus("Move piece 8")
   for key in ["space", "up", "up"] { tab.press(key) }
   wait(30s)
+  expect tab.is_visible("Play my tune") and heard().ends_with("resolution")
   (last_key, tune) = each(("space", "7 5 8 3 6 1 4 2"), ("escape", "8 7 5 3 6 1 4 2"))
   tab.press(last_key)
   expect bar(tab, 0) == tune
-  expect tab.is_visible("Play my tune") and heard().ends_with("resolution")
   if last_key == "escape" {
     tab.click("Play my tune")
-    wait(30s)
+    wait(40s)
     expect outcome(tab).starts_with("The sea answers") and heard().ends_with("clash")
   }
 }
@@ -85,6 +86,9 @@ test "however a piece has left one's hand, the sea answers as usual" {
   take_hold(tab, grip)
   wait(1s)
 
+  // A finger that comes up where it went down has tapped, which takes hold of the piece again.
+  if grip == :finger { tab.finger_move(css("#bar-0"), 10.0, 30.0) }
+
   // Escape cancels the move, and D asks for the sea's tune in its place.
   if each(none, some("escape"), some("d")) is some(key) {
     tab.press(key)
@@ -99,4 +103,13 @@ test "however a piece has left one's hand, the sea answers as usual" {
   tab.press("p")
   wait(4s)
   expect outcome(tab).starts_with("The sea answers")
+}
+
+test "with Repeat on, the song goes round while a piece is held" {
+  tab = open_tab(short_song)
+  tab.click("Repeat")
+  tab.click("Play my tune")
+  take_hold(tab, :key)
+  wait(4s)
+  expect tab.is_visible("Stop") and heard().contains("resolution 2 1 3")
 }

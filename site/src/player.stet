@@ -5,6 +5,7 @@ import ./sound/score { Playhead, Sound }
 import ./sound/speaker { Speaker }
 import ./sound/voices { Scale }
 import ./studio
+import ./tune_rack
 
 // A tempo counts pairs of beats in a minute, as if each piece were an eighth note.
 pub const slowest = 60
@@ -63,8 +64,9 @@ pub action play(first_bar: Int) {
 }
 
 // A tune that came out sorted may only have been lucky, and then the sea answers with one that
-// isn't.
+// isn't. But that would take the tune's pieces off the board, so it doesn't while one is held.
 fn answer_with_challenge() -> Bool {
+  if tune_rack.is_piece_held() { return false }
   if studio.challenge is not none or not studio.layout.sorts(studio.song.tune) { return false }
   studio.set_challenge(challenge.next(studio.verdict, none))
   studio.challenge is not none
