@@ -19,13 +19,13 @@ fn set_puzzle() {
     layout.remove_gate(at, gate.low)
   }
 
-  studio.set_layout(layout)
+  studio.open_layout(layout)
 }
 
 pub view LayoutMenu() {
   <menus.Menu class="ghost">
     view label() { <Icon name={icons.shell}/>"Layouts" }
-    <menus.MenuItem on.click={studio.set_layout(Layout(studio.lanes))}>
+    <menus.MenuItem on.click={studio.open_layout(Layout(studio.lanes))}>
       <Choice title="Bare sand" note="Start with no gates"/>
     </menus.MenuItem>
     <menus.MenuItem on.click={set_puzzle()}>
@@ -33,7 +33,7 @@ pub view LayoutMenu() {
     </menus.MenuItem>
     <hr/>
     for pattern in Pattern.all {
-      <menus.MenuItem on.click={studio.set_layout(pattern.layout(studio.lanes))}>
+      <menus.MenuItem on.click={studio.open_layout(pattern.layout(studio.lanes))}>
         <Choice title={pattern.title} note={pattern.note}/>
       </menus.MenuItem>
     }

@@ -1,17 +1,19 @@
-import test_tabs { css, open_tab, wait }
+import test_tabs { css, open_tab }
 import ./sound/speaker { Speaker }
-import ./visitor { SilentSpeaker, bar, choose_layout, finding, gates, heard, peg, pick }
+import ./visitor {
+  SilentSpeaker, bar, choose_layout, finding, gate_count, pick, saved_songs, stored_songs,
+}
 
 with test_tabs, Speaker = SilentSpeaker {}
 
 test "each ready-made layout sorts every tune, and leaves the tune as it was" {
   tab = open_tab("/")
-  for (title, gate_count) in [
+  for (title, tally) in [
     ("Slow tide", "28"), ("Meeting currents", "19"), ("Ripples", "28"), ("Worn smooth", "19"),
   ] {
     choose_layout(tab, title)
     expect finding(tab).starts_with("It sorts every tune")
-    expect tab.texts(css(".tally dd"))[0] == gate_count and bar(tab, 0) == "8 7 5 3 6 1 4 2"
+    expect tab.texts(css(".tally dd"))[0] == tally and bar(tab, 0) == "8 7 5 3 6 1 4 2"
   }
 }
 
@@ -32,4 +34,62 @@ test "a storm always leaves something to mend" {
     expect tab.texts(css(".tally dd"))[0] == gates_left
     if tab.is_enabled("Fewer pieces") { tab.click("Fewer pieces") }
   }
+}
+
+const mended = "Your song 8 7 5 3 6 1 4 2 Saved with 19 gates in 6 columns"
+
+test "looking at layouts costs no work, and leaves nothing behind" {
+  tab = open_tab("/")
+  pick(tab, ["F6", "G6"])
+  for title in ["Ripples", "Slow tide", "Bare sand"] { choose_layout(tab, title) }
+  tab.reload()
+  expect gate_count(tab) == 0 and saved_songs(tab) == [mended]
+  pick(tab, ["A1", "B1"])
+  other = open_tab("/")
+  expect gate_count(other) == 1 and saved_songs(other) == [mended]
+}
+
+test "each of the six choices opens a new song, which a reload still shows" {
+  tab = open_tab("/")
+  pick(tab, ["A7", "B7"])
+  before = stored_songs(tab)
+  (title, count) = each(
+    ("Bare sand", 0),
+    ("After the storm", 17),
+    ("Slow tide", 28),
+    ("Ripples", 28),
+    ("Meeting currents", 19),
+    ("Worn smooth", 19),
+  )
+  choose_layout(tab, title)
+  tab.reload()
+  expect gate_count(tab) == count and bar(tab, 0) == "8 7 5 3 6 1 4 2"
+  expect stored_songs(tab) == before and saved_songs(tab).size == 1
+}
+
+test "Undo returns from a layout to the song that was left" {
+  tab = open_tab("/")
+  pick(tab, ["F6", "G6"])
+  choose_layout(tab, "Bare sand")
+  tab.click("Undo")
+  pick(tab, ["A1"])
+  expect gate_count(tab) == 18 and saved_songs(tab) == []
+}
+
+test "a layout is a new song even if a saved one is identical" {
+  tab = open_tab("/#ba")
+  pick(tab, ["A1", "B1"])
+  for title in ["Bare sand", "Ripples"] { choose_layout(tab, title) }
+  pick(tab, ["A2", "B2"])
+  expect stored_songs(tab) == ["ba.ab.ab", "ba.ab"]
+}
+
+// The gate FG makes the first layout into Worn smooth.
+test "choosing the layout that's on the board does nothing, in whatever order its gates were placed" {
+  tab = open_tab("/")
+  pick(tab, each(["F6", "G6"][..], ["B6", "F6", "G6", "B6", "C6"][..]))
+  choose_layout(tab, "Worn smooth")
+  expect saved_songs(tab) == [] and tab.address() == "/"
+  tab.click("Undo")
+  expect gate_count(tab) == 18
 }

@@ -11,7 +11,7 @@ with test_tabs, Speaker = SilentSpeaker {}
 const links: List<Text> = ["cab.ab", "cdab.ac.bd", "bac.bc", "dcba"]
 
 // Adding gates to the first of these makes the others, so their songs are often identical.
-const close_links: List<Text> = ["cab.ab", "cab.ab.ac", "cab.ab.ac.ac"]
+const close_links: List<Text> = ["cab", "cab.ac", "cab.ac.ac"]
 
 type Step =
   | shuffle
@@ -110,11 +110,15 @@ fn Model.follow(edit self, edit visit: Visit, step: Step) {
   match step {
     :open(other) => if other != link { visit.move_to(@open(other), is_change: false) }
     :open_saved(at) => visit.move_to(offered[at], is_change: false)
+    :clear => {
+      tune = Text(visit.work.text.cut('.').0)
+      if tune != visit.work.text { visit.move_to(@begin(tune), is_change: false) }
+    }
     :copy_link => {}
     :undo => @retrace(edit visit.work, edit visit.past, edit visit.future)
     :redo => @retrace(edit visit.work, edit visit.future, edit visit.past)
     :reload => visit = @arrive(visit.tab, link)
-    :shuffle | :add_gate | :clear | :resize => if shown != visit.work.text {
+    :shuffle | :add_gate | :resize => if shown != visit.work.text {
       visit.move_to(@change(visit.work, shown), is_change: true)
     }
   }
@@ -171,13 +175,14 @@ fn random_step(edit dice: random.Rng) -> Step {
 }
 
 fn step_among_twins(edit dice: random.Rng) -> Step {
-  match dice.below(16) {
+  match dice.below(18) {
     0..=3 => :add_gate
     4..=6 => :open(close_links[dice.below(close_links.size)])
     7 | 8 => :open_saved(dice.below(3))
     9 => :copy_link
     10..=13 => :undo
     14 => :redo
+    15 | 16 => :clear
     else => :reload
   }
 }

@@ -74,6 +74,11 @@ pub fn open(other: Work) {
   show(Version { work: other, was_opened: true }, is_change: false)
 }
 
+// This begins a new song with the same tune, even if a saved one is identical.
+pub fn open_layout(layout: Layout) {
+  if not layout.matches(@layout) { open(Work { song: @song.with_layout(layout) }) }
+}
+
 pub fn go_back() {
   var earlier = copy @version
   if @history.undo(edit earlier) { show(earlier, is_change: not @was_opened) }
