@@ -1,3 +1,4 @@
+import widgets/dialog
 import widgets/toasts
 import widgets/tooltips
 import ./board { Board }
@@ -6,6 +7,7 @@ import ./keys
 import ./masthead { Masthead }
 import ./outcome { Outcome }
 import ./pegs
+import ./saving
 import ./sound/speaker { BrowserSpeaker, Speaker }
 import ./staff { StaffLegend }
 import ./toolbar { Toolbar }
@@ -13,6 +15,9 @@ import ./transport { Transport }
 import ./verdict_panel { VerdictPanel }
 
 with Speaker = BrowserSpeaker {}
+
+// Nothing on the page deletes a song unless it has asked, and been told yes.
+claim before saving.delete(_) { dialog.confirm returned true }
 
 view Page() {
   <div class="page light" on.keydown={keys.press(event)}>
@@ -26,6 +31,7 @@ view Page() {
       <VerdictPanel/>
       <Guide/>
     </main>
+    <dialog.ConfirmDialog/>
     <tooltips.Tooltips/>
     <toasts.ToastList/>
   </div>

@@ -1,10 +1,12 @@
 // The menu of ready-made layouts, and of the saved songs that aren't on the board.
 import icons { Icon }
+import widgets/dialog
 import widgets/menus
+import widgets/toasts
 import ./rules/layout { Layout }
 import ./rules/patterns { Pattern }
 import ./rules/song { Song }
-import ./saving
+import ./saving { Work }
 import ./studio
 
 // Every gate of the smallest layout is needed, so there's always something to mend.
@@ -46,16 +48,42 @@ view SavedSongs() {
 
   if not @others.is_empty() { <hr/> }
   for at, work in @others key at {
-    song = work.song
-    <menus.MenuItem class="saved" on.click={studio.open(work)}>
-      <Choice title="Your song {song.tune.map(piece => "{piece}").join(" ")}" note={size_of(song)}/>
-    </menus.MenuItem>
+    (tune, size) = (tune_of(work.song), size_of(work.song))
+    <div class="saved" role="group">
+      <menus.MenuItem on.click={studio.open(work)}>
+        <Choice title="Your song {tune}" note="Saved with {size}"/>
+      </menus.MenuItem>
+      <menus.MenuItem
+        class="delete"
+        aria-label="Delete your song {tune}, with {size}"
+        on.click={ask_to_delete(work)}
+      >
+        <Icon name={icons.trash_2}/>
+      </menus.MenuItem>
+    </div>
   }
 }
 
+action ask_to_delete(work: Work) {
+  skip if running
+
+  is_sure = await dialog.confirm(
+    "Delete your song {tune_of(work.song)}?",
+    detail: "It has {size_of(work.song)}.",
+    accept: "Delete",
+    decline: "Keep it",
+    is_destructive: true,
+  )
+  if is_sure and not saving.delete(work) {
+    toasts.show("Nothing was deleted, since another tab has changed or deleted that song.")
+  }
+}
+
+fn tune_of(song: Song) -> Text { song.tune.map(piece => "{piece}").join(" ") }
+
 fn size_of(song: Song) -> Text {
   gates = song.layout.gate_count().with_noun("gate", "gates")
-  "Saved with {gates} in {song.layout.columns.size.with_noun("column", "columns")}"
+  "{gates} in {song.layout.columns.size.with_noun("column", "columns")}"
 }
 
 view Choice(title: Str, note: Str) {

@@ -63,6 +63,11 @@ pub fn save_change(from: Work, to: Song) -> Work {
   Work { song: to, entry }
 }
 
+// Returns false, and deletes nothing, if the song is no longer saved as `work` has it.
+pub fn delete(work: Work) -> Bool {
+  work.entry is some(entry) and change_collection(it => it.remove(entry))
+}
+
 fn change_collection<R: Owned>(make_change: pure fn(edit Collection) -> R) -> R {
   @loose_song.read_again()
   loose = copy @loose_song.found

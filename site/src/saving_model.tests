@@ -3,7 +3,9 @@
 import random
 import test_tabs { BrowserTab, css, open_tab }
 import ./sound/speaker { Speaker }
-import ./visitor { SilentSpeaker, bar, choose_layout, gates, pick, saved_songs, stored_songs }
+import ./visitor {
+  SilentSpeaker, ask_to_delete, bar, choose_layout, gates, pick, saved_songs, stored_songs,
+}
 
 with test_tabs, Speaker = SilentSpeaker {}
 
@@ -20,6 +22,7 @@ type Step =
   | resize
   | open(Text)
   | open_saved(Int)
+  | delete(Int)
   | copy_link
   | undo
   | redo
@@ -49,7 +52,11 @@ fn press(tab: BrowserTab, step: Step) {
     :open(song) => if tab.address() != "/#{song}" { tab.visit("/#{song}") }
     :open_saved(at) => {
       tab.click("Layouts")
-      tab.click(css(".saved:nth-child({at + 1} of .saved)"))
+      tab.click(css(".saved:nth-child({at + 1} of .saved) .choice"))
+    }
+    :delete(at) => {
+      ask_to_delete(tab, at)
+      tab.click("Delete")
     }
     :copy_link => tab.click("Copy link")
     :undo => if tab.is_enabled("Undo") { tab.click("Undo") }
@@ -103,7 +110,11 @@ fn Model.retrace(edit self, edit work: Work, edit from: List<Move>, edit to: Lis
 // Takes the step on the page and in the model.
 fn Model.follow(edit self, edit visit: Visit, step: Step) {
   offered = @offered(visit)
-  if step is :open_saved(at) and at >= offered.size { return }
+  if step is :open_saved(at) | :delete(at) and at >= offered.size { return }
+
+  // Without any saved song, a tab would open with one that's too large for these steps.
+  // deleting.tests covers that.
+  if step is :delete(_) and @saved.size == 1 { return }
   link = Text(visit.tab.address().cut('#').1 else "")
   press(visit.tab, step)
   shown = song_on(visit.tab)
@@ -114,6 +125,7 @@ fn Model.follow(edit self, edit visit: Visit, step: Step) {
       tune = Text(visit.work.text.cut('.').0)
       if tune != visit.work.text { visit.move_to(@begin(tune), is_change: false) }
     }
+    :delete(at) => @saved.retain(work => work.number != offered[at].number)
     :copy_link => {}
     :undo => @retrace(edit visit.work, edit visit.past, edit visit.future)
     :redo => @retrace(edit visit.work, edit visit.future, edit visit.past)
@@ -175,7 +187,7 @@ fn random_step(edit dice: random.Rng) -> Step {
 }
 
 fn step_among_twins(edit dice: random.Rng) -> Step {
-  match dice.below(18) {
+  match dice.below(20) {
     0..=3 => :add_gate
     4..=6 => :open(close_links[dice.below(close_links.size)])
     7 | 8 => :open_saved(dice.below(3))
@@ -183,6 +195,7 @@ fn step_among_twins(edit dice: random.Rng) -> Step {
     10..=13 => :undo
     14 => :redo
     15 | 16 => :clear
+    17 | 18 => :delete(dice.below(2))
     else => :reload
   }
 }

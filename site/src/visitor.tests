@@ -93,3 +93,9 @@ pub fn saved_songs(tab: BrowserTab) -> List<Text> {
   tab.press("escape")
   offered
 }
+
+// Begins to delete the saved song that Layouts offers in this place, and leaves the question open.
+pub fn ask_to_delete(tab: BrowserTab, at: Int) {
+  tab.click("Layouts")
+  tab.click(css(".saved:nth-child({at + 1} of .saved) .delete"))
+}

@@ -1,4 +1,4 @@
-// The saved songs, and what a change does to them.
+// The saved songs, and what a change or a deletion does to them.
 
 // The id tells a song from others that are identical, and the text is how it stood when it was
 // saved. So a tab whose entry is no longer here knows that the song has gone on without it.
@@ -26,7 +26,17 @@ pub fn Collection.save(edit self, from: Entry?, text: Str, new_id: Str) -> Entry
   saved
 }
 
-fn Collection.remove(edit self, entry: Entry) -> Bool {
+// Returns false if the entry isn't here.
+pub fn Collection.remove(edit self, entry: Entry) -> Bool {
+  claim result == (old @entries).has(entry)
+  claim if (old @entries).find(entry) is some(at) {
+    @entries == (old @entries)[..at] + (old @entries)[at + 1..]
+  } else {
+    @entries == old @entries
+  }
+
+  claim every other in old @entries { other == entry or @entries.has(other) }
+
   at = @entries.find(entry) else return false
   _ = @entries.remove(at)
   true
