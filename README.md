@@ -27,9 +27,8 @@ It's written in Stet. Stet's pages are experimental, and this one has only been 
   any of them, though it won't always reach the fewest gates.
 - **Keep it.** The tune and gates are saved in the browser, and fit in a link. The sound can be saved
   as a WAV file.
-- **Other songs.** A change replaces only the song that it was made to. Opening a link saves nothing,
-  and if you change that song, or work in two tabs, your others wait at the end of Layouts. The page
-  opens with the one that you changed last.
+- **Other songs.** The saved songs that aren't on the board wait at the end of Layouts, with the one
+  that you changed last first. The bin beside each deletes it.
 
 The first layout is one gate short. See if you can hear where.
 
@@ -43,27 +42,36 @@ Two things must always hold:
 
 Songs:
 
-- Two songs stay two, even while they're identical, and a change, Undo or Redo affects only its own. If
-  two tabs change the same song, both results are kept, and they're two songs from then on.
-- A link that exactly matches a saved song opens that song, or the one changed last if several match.
-  That means the same tune, and the same gates in each column. Any other link opens a new song, which is
-  saved once you change it. Reloading an address that has a link goes by the same rule.
+- Two songs stay two, even while they're identical, and a change, Undo or Redo affects only its own.
+  If two tabs change the same song, both results are kept, and they're two songs from then on.
+- A link that exactly matches a saved song opens that song, or the one changed last if several
+  match. That means the same tune, and the same gates in each column. Any other link opens a new
+  song, which is saved once you change it. Reloading an address that has a link goes by the same
+  rule. So if you choose a layout that's identical to a saved song and then reload, you're on the
+  saved song.
 - Each of the six ready-made choices in Layouts opens a new song with your tune, which is saved only
-  once you change it. A reload still shows it, and Undo returns to the song that you left. Choosing the
-  layout that's already on the board does nothing. Shuffle and the number of pieces change the same song.
-- Saved songs have no names. Each one that Layouts offers can be deleted, and the page asks first. That
-  leaves the board and every other song alone. If a deleted song is still on the board in another tab,
-  or Undo brings it there, changing it saves it anew.
-- With no link, the page opens with the saved song that was changed last, or the first song if there's none.
+  once you change it. A reload still shows it, and Undo returns to the song that you left. Choosing
+  the layout that's already on the board does nothing. Shuffle and the number of pieces change the
+  same song.
+- Saved songs have no names. Each one that Layouts offers can be deleted, and the page asks first.
+  That leaves the board and every other song alone. If a deleted song is still on the board in
+  another tab, or Undo brings it there, changing it saves it anew. One that another tab changes
+  while the page is asking isn't deleted.
+- With no link, the page opens with the saved song that was changed last, or the first song if
+  there's none.
 - Undo keeps 200 steps, and doesn't outlast a reload.
 - A save needn't outlast a crash. A browser that's killed can lose the last minute of changes.
+- A browser has no lock on its storage, so if two tabs save within a few milliseconds, one change
+  can be lost. If the storage is full, the page says so, and the address keeps the song that's on
+  the board.
 
 The sea and the suggestions:
 
-- The sea plays a defeat when asked, or after your tune has played through and come out sorted. An edit
-  plays no defeat, and nor does Repeat.
-- If you're holding a piece when the song ends, by keyboard or pointer, the song just ends, and the sea
-  doesn't answer that time. A piece that you've clicked is held until you put it down or press Escape.
+- The sea plays a defeat when asked, or after your tune has played through and come out sorted. An
+  edit plays no defeat, and nor does Repeat.
+- If you're holding a piece when the song ends, by keyboard or pointer, the song just ends, and the
+  sea doesn't answer that time. A piece that you've clicked is held until you put it down or press
+  Escape.
 - A suggested gate may add red grains on the way to a layout that sorts.
 
 ## What's proved and what's tested
@@ -87,6 +95,8 @@ These are **proved**, for every layout and tune. Most are in site/src/rules.
 | A suggested gate has a free place to go. | `suggest` |
 | On each beat, a piece that moved chimes, one that stayed is the refrain, and a swap clicks once. The last bar resolves if it's sorted, and clashes if it isn't. | `score.sounds_at`, `Column.next_bar` |
 | The speaker never hands the synthesizer anything but the sounds that it was given. That it hands them over at all is only tested. This relies on Stet's experimental model of a page. | `play_aloud` |
+| Saving a change puts the result first, in place of the one saved song that it's told of, if that's still there. Deleting takes just the one. Every other stays, in order, even if it's identical. Telling them the right song, and storing the list, are only tested. | `Collection.save`, `remove` |
+| The page calls its code for deleting a song only after a question has been answered yes. That the question names that song is only tested. This relies on the same model. | app.stet |
 
 The proofs stop at those values. They don't say that a control calls the right rule, or that the
 answer is drawn or heard. And they rule out a panic only where the table says so.
@@ -102,8 +112,11 @@ The rest is **only tested**:
 - That the controls, undo, redo and links make the right change. board_model.tests takes random
   steps on up to six lanes while the song plays, and compares the page with a plain model after each.
   One fixed case does the same on twelve. Dragging has examples of its own.
-- That no saved song is lost. saving_model.tests has two tabs take turns at changes, links, undo, redo
-  and reloads. It also checks that one tab's address leads to its song, through Back and Forward.
+- That the page changes or deletes the right song, and opens those that older versions saved.
+  saving_model.tests has two tabs take turns at changes, links, a layout, deleting, undo, redo and
+  reloads, often among identical songs. It also checks that one tab's address leads to its song,
+  through Back and Forward.
+- That the sea doesn't answer while a piece is held. holding.tests tries a key, a mouse and a finger.
 - That the player takes each beat in turn and in time, answers a lucky tune, and stops when the sea's
   tune is mended.
 - The sound. Tests check the tones of each voice, and measure pitches, clicks and the refrain in the
@@ -122,7 +135,7 @@ site/src/rules has the rules and their proofs, and site/src/sound has the score 
 Beside them, studio.stet, saving.stet, pegs.stet and player.stet hold the state, and most other files
 are views.
 
-The page uses Stet's look, icons, menus, toasts, tooltips, shortcuts, extra/undo, and extra/sortable
-with its dragging. It leaves two parts that might have fit. extra/zoomable pans by dragging, which on
+The page uses Stet's look, icons, menus, dialog, toasts, tooltips, shortcuts, extra/undo, and
+extra/sortable with its dragging. It leaves two parts that might have fit. extra/zoomable pans by dragging, which on
 this board places gates, so the board scrolls sideways instead. widgets/list_keys moves along one
 list, and the pegs are a grid.
