@@ -34,11 +34,14 @@ The first layout is one gate short. See if you can hear where.
 
 ## Rules and limits
 
-Two things must always hold:
+These must always hold:
 
 - **A saved song is replaced only by a change that you make to that very song, and disappears only
   when you delete it.**
 - **The sea never takes the board by itself while you're holding a piece.**
+- **Packing never changes the last bar of any tune.**
+- **Every record shown sorts every tune, and has the counts shown.**
+- **A record is replaced only by a better one, and disappears only when you forget it.**
 
 Songs:
 
@@ -64,6 +67,33 @@ Songs:
 - A browser has no lock on its storage, so if two tabs save within a few milliseconds, one change
   can be lost. If the storage is full, the page says so, and the address keeps the song that's on
   the board.
+
+Columns and packing:
+
+- Empty columns count, and New doesn't. The fewest gates and the fewest columns are separate goals,
+  and one layout may not be able to reach both.
+- Pack takes the gates from left to right. Each goes just after the last column in which an earlier
+  gate now uses either of its lanes, or else in column 1. Empty columns go, and dashed gates stay.
+  It's one change to the same song, and is unavailable when it would change nothing.
+
+Records:
+
+- Each number of pieces has two: fewest gates, where a tie goes to fewer columns, and fewest
+  columns, where a tie goes to fewer gates. If both counts tie, the old record stays. A record keeps
+  its layout and your own tune as it was then, never the sea's.
+- **A record is set only when you place, move or remove a gate, insert or remove a column, or pack,
+  and the result sorts every tune.** Nothing else sets one: not "Add a gate for me", Undo, Redo,
+  changing the tune or the number of pieces, or opening anything. The page can't know whose idea a
+  layout was, so your edit to a ready-made layout or a friend's link counts.
+- Opening a record, or starting a size with no gates and a falling tune, opens a new song, as a
+  ready-made layout does. If the board already has that tune and those gates, it stays the same
+  song. If the sea's tune was on the board, it makes way.
+- Forgetting takes both records of one size, and the page asks first. Undo doesn't bring them back.
+  If another tab changes them while the page is asking, neither is forgotten.
+- Records aren't saved songs, so changing, undoing or deleting a song leaves them alone. They
+  outlast a reload and tabs share them, within the limits on storage above.
+- If a record can't be stored, the page says so, and the book keeps what it had. A stored record
+  that's damaged, or doesn't sort, counts as absent and spoils no other.
 
 The sea and the suggestions:
 
