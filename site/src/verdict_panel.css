@@ -38,16 +38,17 @@ figcaption { margin-top: 0.35rem; color: #5d6a62; font-size: 0.78rem }
 .verdict:not(.sound) figure svg { cursor: pointer }
 
 .remedies { display: grid; gap: 0.45rem }
-.remark { margin: 0; color: var(--tone); font: italic 1.1rem / 1.3 var(--font-heading) }
-.idle-note { margin: 0; color: #5d6a62; font-size: 0.82rem }
+.remarks { display: grid; gap: 0.3rem }
+.remark { margin: 0; color: var(--tone); font: italic 1rem / 1.25 var(--font-heading) }
+.idle-note, .caveat { margin: 0; color: #5d6a62; font-size: 0.82rem }
 
 .remedies > :not(.defeat) { background: #efe4d0 }
 .remedies > :not(.defeat):hover { background: #e2d3b7 }
 .defeat { border-color: transparent; background: var(--tone); color: #fff }
 .defeat:hover { background: #8d3320 }
 
-.tally { display: flex; gap: 1.5rem; margin: auto 0 0 }
-.tally div { display: flex; align-items: baseline; gap: 0.4rem }
+.tally { display: grid; grid-template-columns: auto auto; justify-content: start; gap: 0 1.1rem; margin: 0 }
+.tally div { display: flex; align-items: baseline; justify-content: space-between; gap: 0.4rem }
 .tally dt { color: #5d6a62; font-size: 0.82rem; font-weight: 400 }
 .tally dd { margin: 0; font: 500 1.3rem var(--font-heading) }
 

@@ -2,7 +2,7 @@
 import icons { Icon }
 import ./pegs
 import ./player
-import ./rules/patterns { fewest_gates }
+import ./rules/measure { Measure }
 import ./shingle { Shingle }
 import ./studio
 
@@ -17,13 +17,13 @@ fn explanation() -> Text {
   }
 }
 
-fn remark() -> Text {
-  extra = studio.layout.gate_count() - fewest_gates(studio.lanes)
+fn remark(measure: Measure) -> Text {
+  extra = measure.excess(studio.layout)
   if extra == 0 {
-    return "No layout for {studio.lanes} pieces can do it with fewer gates."
+    return "No layout for {studio.lanes} pieces can do it with fewer {measure.name}."
   }
 
-  "It can be done with {extra.with_noun("gate", "gates")} fewer. Can you find a way?"
+  "It can be done with {measure.amount(extra)} fewer."
 }
 
 pub view VerdictPanel() {
@@ -36,15 +36,25 @@ pub view VerdictPanel() {
       </h2>
       <p>{explanation()}</p>
     </div>
+    <Tally/>
+    if @is_sound { <Remarks/> }
     <Grains/>
-    if @is_sound { <p class="remark">{remark()}</p> } else { <Remedies/> }
+    if not @is_sound { <Remedies/> }
     if not studio.idle_gates.is_empty() {
       <p class="idle-note">
         "Dashed gates never swap anything. You have {studio.idle_gates.size}."
       </p>
     }
-    <Tally/>
   </aside>
+}
+
+view Remarks() {
+  <div class="remarks">
+    for measure in Measure.all { <p class="remark">{remark(measure)}</p> }
+    if Measure.all.any(measure => measure.excess(studio.layout) > 0) {
+      <p class="caveat">"Can you find a way? Each goal may need a layout of its own."</p>
+    }
+  </div>
 }
 
 view Remedies() {
@@ -99,7 +109,9 @@ view Grains() {
 
 view Tally() {
   <dl class="tally">
-    <div><dt>"Gates"</dt><dd>"{studio.layout.gate_count()}"</dd></div>
-    <div><dt>"Fewest that can sort"</dt><dd>"{fewest_gates(studio.lanes)}"</dd></div>
+    for measure in Measure.all {
+      <div><dt>{measure.title}</dt><dd>"{measure.count(studio.layout)}"</dd></div>
+      <div><dt>"Fewest that can sort"</dt><dd>"{measure.goal(studio.lanes)}"</dd></div>
+    }
   </dl>
 }

@@ -66,6 +66,12 @@ fn word_for(sound: Sound) -> Text? {
 
 pub fn finding(tab: BrowserTab) -> Text { tab.texts(css(".finding > *")).join(": ") }
 
+// The board's gates and columns and then their goals, as in "18/6 against 19/6".
+pub fn tally(tab: BrowserTab) -> Text {
+  figures = tab.texts(css(".tally dd"))
+  "{figures[0]}/{figures[2]} against {figures[1]}/{figures[3]}"
+}
+
 pub fn outcome(tab: BrowserTab) -> Text { tab.texts(css(".outcome p")).join("") }
 
 pub fn choose_layout(tab: BrowserTab, title: Str) {

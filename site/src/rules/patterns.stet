@@ -22,6 +22,9 @@ pub fn Pattern.layout(self, lanes: LaneCount) -> Layout {
 // No layout with fewer gates sorts every tune. The last of these were settled by Harder in 2020.
 pub fn fewest_gates(lanes: LaneCount) -> Int { [1, 3, 5, 9, 12, 16, 19, 25, 29, 35, 39][lanes - 2] }
 
+// Nor does any with fewer columns. The last of these were settled by Bundala and Závodný in 2014.
+pub fn fewest_columns(lanes: LaneCount) -> Int { [1, 3, 3, 5, 5, 6, 6, 7, 7, 8, 8][lanes - 2] }
+
 fn bubble_sort(lanes: LaneCount) -> Layout {
   var layout = Layout(lanes)
   for top in reverse 1..lanes {
