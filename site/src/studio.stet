@@ -5,6 +5,7 @@ import extra/undo
 import ./rules/advice
 import ./rules/collection { Entry }
 import ./rules/layout { LaneCount, Layout, max_columns }
+import ./rules/packing
 import ./rules/showing { Showing }
 import ./rules/song { Song }
 import ./rules/song_text
@@ -42,10 +43,15 @@ pub live bars = @showing.bars()
 // The columns that can take a gate. Until the board is full, that includes a spare one at the end.
 pub live open_columns = min(@layout.columns.size + 1, max_columns)
 
+live packed = packing.pack(@layout)
+pub live can_pack = @packed != @layout
+
 pub live can_undo = @history.can_undo()
 pub live can_redo = @history.can_redo()
 
 pub fn set_layout(layout: Layout) { change_to(@song.with_layout(layout)) }
+
+pub fn pack() { set_layout(@packed) }
 
 pub fn set_tune(tune: [Int]) { change_to(@song.with_tune(tune)) }
 

@@ -10,6 +10,7 @@ pub view Toolbar() {
   <div class="toolbar">
     <PieceCount/>
     <ShuffleButton/>
+    <PackButton/>
     <LayoutMenu/>
     <div class="group" role="group" aria-label="History">
       <IconButton
@@ -36,6 +37,18 @@ view ShuffleButton() {
     on.keydown.enter={if event.repeat { event.prevent_default() }}
   >
     <Icon name={icons.shuffle}/>"Shuffle"
+  </button>
+}
+
+// Pressing it makes it unavailable, and with `disabled` it would then lose the focus.
+view PackButton() {
+  <button
+    class="ghost"
+    aria-disabled={not studio.can_pack}
+    data-tip="Slide every gate as far left as it can go"
+    on.click={studio.pack()}
+  >
+    <Icon name={icons.arrow_left_to_line}/>"Pack"
   </button>
 }
 

@@ -1,0 +1,41 @@
+import test_tabs { css, open_tab }
+import ./sound/speaker { Speaker }
+import ./visitor { SilentSpeaker, bar, finding, gates, outcome, stored_songs, tally }
+
+with test_tabs, Speaker = SilentSpeaker {}
+
+test "Pack is one change to the same song, with one Undo" {
+  tab = open_tab("/#dcba.ab..cd.ac.bd.bc")
+  expect tally(tab) == "5/6 against 5/3" and tab.is_enabled("Pack")
+  tab.press_in("Pack", "enter")
+  expect [gates(tab, 1), gates(tab, 2), gates(tab, 3)] == ["AB CD", "AC BD", "BC"]
+  expect tally(tab) == "5/3 against 5/3" and stored_songs(tab) == ["dcba.abcd.acbd.bc"]
+  expect tab.is_disabled("Pack") and tab.is_focused("Pack")
+  tab.press("enter")
+  tab.click("Undo")
+  expect tally(tab) == "5/6 against 5/3" and stored_songs(tab) == ["dcba.ab..cd.ac.bd.bc"]
+}
+
+test "Pack is unavailable when it would change nothing" {
+  tab = open_tab(each("/", "/#dcba.ab.bc.cd", "/#dcba.cdab", "/#ba"))
+  expect tab.is_disabled("Pack")
+  tab.press_in("Pack", "enter")
+  expect stored_songs(tab) == []
+}
+
+test "Pack drops an empty last column, and keeps a dashed gate" {
+  tab = open_tab("/#ba.ab.ab.")
+  tab.click("Pack")
+  expect tally(tab) == "2/2 against 1/1" and gates(tab, 2, kind: ".idle") == "AB"
+}
+
+test "the sea's tune stays through Pack, and ends in the same bar" {
+  tab = open_tab("/#cdab.ab.cd.ac.bd")
+  tab.click("Play a tune that defeats it")
+  tab.click("Stop")
+  (tune, last_bar) = (bar(tab, 0), bar(tab, 4))
+  tab.click("Pack")
+  expect tally(tab) == "4/2 against 5/3" and finding(tab).contains(": 4 of the 16 tunes")
+  expect outcome(tab).starts_with("The sea answers")
+  expect bar(tab, 0) == tune and bar(tab, 2) == last_bar
+}
