@@ -7,13 +7,13 @@ import ./studio
 fn insert_before(at: Int) {
   var layout = copy studio.layout
   layout.insert_column(at)
-  studio.set_layout(layout)
+  studio.edit_layout(layout)
 }
 
 fn remove(at: Int) {
   var layout = copy studio.layout
   layout.remove_column(at)
-  studio.set_layout(layout)
+  studio.edit_layout(layout)
 }
 
 pub view ColumnMenu(at: Int) {

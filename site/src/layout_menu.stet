@@ -4,6 +4,7 @@ import widgets/dialog
 import widgets/menus
 import widgets/toasts
 import ./rules/layout { Layout }
+import ./rules/measure { size_of }
 import ./rules/patterns { Pattern }
 import ./rules/song { Song }
 import ./saving { Work }
@@ -48,7 +49,7 @@ view SavedSongs() {
 
   if not @others.is_empty() { <hr/> }
   for at, work in @others key at {
-    (tune, size) = (tune_of(work.song), size_of(work.song))
+    (tune, size) = (tune_of(work.song), size_of(work.song.layout))
     <div class="saved" role="group">
       <menus.MenuItem on.click={studio.open(work)}>
         <Choice title="Your song {tune}" note="Saved with {size}"/>
@@ -69,7 +70,7 @@ action ask_to_delete(work: Work) {
 
   is_sure = await dialog.confirm(
     "Delete your song {tune_of(work.song)}?",
-    detail: "It has {size_of(work.song)}.",
+    detail: "It has {size_of(work.song.layout)}.",
     accept: "Delete",
     decline: "Keep it",
     is_destructive: true,
@@ -80,11 +81,6 @@ action ask_to_delete(work: Work) {
 }
 
 fn tune_of(song: Song) -> Text { song.tune.map(piece => "{piece}").join(" ") }
-
-fn size_of(song: Song) -> Text {
-  gates = song.layout.gate_count().with_noun("gate", "gates")
-  "{gates} in {song.layout.columns.size.with_noun("column", "columns")}"
-}
 
 view Choice(title: Str, note: Str) {
   <span class="choice"><b>{title}</b>" "<small>{note}</small></span>

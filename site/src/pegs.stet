@@ -93,7 +93,7 @@ fn join(anchor: Peg, lane: Lane) {
   var layout = copy studio.layout
   layout.remove_gate(anchor.column, anchor.lane)
   if layout.place(anchor.column, gate) {
-    studio.set_layout(layout)
+    studio.edit_layout(layout)
     player.ring(:click(gate.low))
   } else {
     @refusal = "Lane {lane_name(lane)} already has a gate in this column, and may only use one."
@@ -107,12 +107,15 @@ pub fn add_suggested_gate() {
     return
   }
 
-  join(Peg { column: placement.column, lane: placement.gate.high }, placement.gate.low)
+  var layout = copy studio.layout
+  if not layout.place(placement.column, placement.gate) { panic("a suggested gate has room") }
+  studio.set_layout(layout)
+  player.ring(:click(placement.gate.low))
   @suggestion = Suggestion { placement, song: studio.song }
 }
 
 fn remove_gate(peg: Peg) {
   var layout = copy studio.layout
   layout.remove_gate(peg.column, peg.lane)
-  studio.set_layout(layout)
+  studio.edit_layout(layout)
 }

@@ -2,6 +2,7 @@
 import random
 import router
 import extra/undo
+import ./records
 import ./rules/advice
 import ./rules/collection { Entry }
 import ./rules/layout { LaneCount, Layout, max_columns }
@@ -51,7 +52,14 @@ pub live can_redo = @history.can_redo()
 
 pub fn set_layout(layout: Layout) { change_to(@song.with_layout(layout)) }
 
-pub fn pack() { set_layout(@packed) }
+// A change that the beachcomber makes to the gates or columns. Nothing else can set a record.
+pub fn edit_layout(layout: Layout) {
+  if layout == @layout { return }
+  set_layout(layout)
+  if @verdict.sorts_everything() { records.enter(@song) }
+}
+
+pub fn pack() { edit_layout(@packed) }
 
 pub fn set_tune(tune: [Int]) { change_to(@song.with_tune(tune)) }
 

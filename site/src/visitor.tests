@@ -100,6 +100,11 @@ pub fn saved_songs(tab: BrowserTab) -> List<Text> {
   offered
 }
 
+// The songs that the browser's storage has as one size's records, for gates and then for columns.
+pub fn stored_records(tab: BrowserTab, lanes: Int) -> List<Text> {
+  ["gates", "columns"].map(measure => tab.stored(:local, "record/{lanes}/{measure}") else "")
+}
+
 // Begins to delete the saved song that Layouts offers in this place, and leaves the question open.
 pub fn ask_to_delete(tab: BrowserTab, at: Int) {
   tab.click("Layouts")

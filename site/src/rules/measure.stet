@@ -26,3 +26,8 @@ pub fn Measure.goal(self, lanes: LaneCount) -> Int {
 pub fn Measure.excess(self, layout: Layout) -> Int { @count(layout) - @goal(layout.lanes) }
 
 pub fn Measure.amount(self, count: Int) -> Text { count.with_noun(@unit, @name) }
+
+// As in "19 gates in 6 columns".
+pub fn size_of(layout: Layout) -> Text {
+  Measure.all.map(measure => measure.amount(measure.count(layout))).join(" in ")
+}
