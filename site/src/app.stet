@@ -7,6 +7,7 @@ import ./keys
 import ./masthead { Masthead }
 import ./outcome { Outcome }
 import ./pegs
+import ./record_book { RecordBook }
 import ./saving
 import ./sound/speaker { BrowserSpeaker, Speaker }
 import ./staff { StaffLegend }
@@ -31,6 +32,7 @@ view Page() {
       <VerdictPanel/>
       <Guide/>
     </main>
+    <RecordBook/>
     <dialog.ConfirmDialog/>
     <tooltips.Tooltips/>
     <toasts.ToastList/>

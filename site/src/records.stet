@@ -7,12 +7,32 @@ import ./rules/record { Record }
 import ./rules/song { Song }
 import ./rules/song_text
 
-const key_prefix = "record/"
+pub const key_prefix = "record/"
 
 fn key_of(lanes: LaneCount, measure: Measure) -> Text { "{key_prefix}{lanes}/{measure.name}" }
 
 fn look_up(lanes: LaneCount, measure: Measure) -> Record? {
   Record.read(try Storage.get(:local, key_of(lanes, measure)), lanes)
+}
+
+// The two records for one number of pieces.
+pub data Pair { gates: Record?, columns: Record? }
+
+pub fn Pair.get(self, measure: Measure) -> Record? {
+  match measure {
+    :gates => @gates
+    :columns => @columns
+  }
+}
+
+pub fn Pair.is_empty(self) -> Bool { @gates is none and @columns is none }
+
+pub fn Pair.goals_reached(self) -> Int {
+  Measure.all.count(measure => @get(measure) is some(record) and record.reaches_goal(measure))
+}
+
+pub fn pair_for(lanes: LaneCount) -> Pair {
+  Pair { gates: look_up(lanes, :gates), columns: look_up(lanes, :columns) }
 }
 
 // Returns false if the browser wouldn't take it.

@@ -45,8 +45,7 @@ pub live opening_work: Work = @works.first_where(work => work.entry?.text == @lo
 
 // A link can't say whose song it is, so it opens the newest saved one that it matches.
 pub fn linked_work(song: Song) -> Work {
-  @works.first_where(work => work.song.tune == song.tune and work.song.layout.matches(song.layout))
-    else Work { song }
+  @works.first_where(work => work.song.matches(song)) else Work { song }
 }
 
 // Whether a reload would need a link to bring back this song.

@@ -88,10 +88,12 @@ pub fn open(other: Work) {
   show(Version { work: other, was_opened: true }, is_change: false)
 }
 
-// This begins a new song with the same tune, even if a saved one is identical.
-pub fn open_layout(layout: Layout) {
-  if not layout.matches(@layout) { open(Work { song: @song.with_layout(layout) }) }
+// This begins a new song, even if a saved one is identical.
+pub fn open_new(song: Song) {
+  if not song.matches(@song) { open(Work { song }) }
 }
+
+pub fn open_layout(layout: Layout) { open_new(@song.with_layout(layout)) }
 
 pub fn go_back() {
   var earlier = copy @version

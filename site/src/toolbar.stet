@@ -2,6 +2,7 @@
 import icons { Icon }
 import ./icon_button { IconButton }
 import ./layout_menu { LayoutMenu }
+import ./record_book { RecordsButton }
 import ./rules/column { max_lanes }
 import ./rules/layout { min_lanes }
 import ./studio
@@ -12,6 +13,7 @@ pub view Toolbar() {
     <ShuffleButton/>
     <PackButton/>
     <LayoutMenu/>
+    <RecordsButton/>
     <div class="group" role="group" aria-label="History">
       <IconButton
         label="Undo"

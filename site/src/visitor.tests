@@ -105,6 +105,32 @@ pub fn stored_records(tab: BrowserTab, lanes: Int) -> List<Text> {
   ["gates", "columns"].map(measure => tab.stored(:local, "record/{lanes}/{measure}") else "")
 }
 
+// What the open book gives for one size, as in "19/7* 19/7". A star marks a record that reaches its
+// goal, and a dash stands for none.
+pub fn book_row(tab: BrowserTab, lanes: Int) -> Text {
+  ["gates", "columns"].map(measure => book_cell(tab, "#record-{lanes}-{measure}")).join(" ")
+}
+
+fn book_cell(tab: BrowserTab, cell: Str) -> Text {
+  shown = tab.texts(css("{cell} > :first-child"))[0]
+  if shown == "None yet" { return "-" }
+  counts = shown.words().list().filter(word => word.to_int() is not none).join("/")
+  if tab.count(css("{cell} .reached svg")) == 1 { "{counts}*" } else { counts }
+}
+
+// Opens the book, reads one size's records and the total, and closes it again.
+pub fn book(tab: BrowserTab, lanes: Int) -> Text {
+  tab.click("Records")
+  found = "{book_row(tab, lanes)}, {tab.texts(css(".total b"))[0]}"
+  tab.press("escape")
+  found
+}
+
+pub fn open_record(tab: BrowserTab, lanes: Int, measure: Str) {
+  tab.click("Records")
+  tab.click(css("#record-{lanes}-{measure} button"))
+}
+
 // Begins to delete the saved song that Layouts offers in this place, and leaves the question open.
 pub fn ask_to_delete(tab: BrowserTab, at: Int) {
   tab.click("Layouts")

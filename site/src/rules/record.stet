@@ -21,6 +21,8 @@ pub fn Record.read(text: Str, lanes: Int) -> Record? {
   Record.of(song)
 }
 
+pub fn Record.reaches_goal(self, measure: Measure) -> Bool { measure.excess(@song.layout) == 0 }
+
 // A tie goes to the other measure. If both tie, the holder stays.
 pub fn Record.beats(self, holder: Record?, measure: Measure) -> Bool {
   held = holder else return true

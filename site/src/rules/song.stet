@@ -46,6 +46,17 @@ pub fn Song.of(tune: [Int], layout: Layout) -> Song? {
   Song { tune, layout }
 }
 
+// A song with no gates, whose tune runs from the palest piece down to the deepest.
+pub fn Song.falling(lanes: LaneCount) -> Song {
+  Song.of(List.filled_by(lanes, lane => lanes - lane), Layout(lanes))
+    else panic("a falling tune has one of each piece")
+}
+
+// Whether they have the same tune, and the same gates in each column.
+pub fn Song.matches(self, other: Song) -> Bool {
+  @tune == other.tune and @layout.matches(other.layout)
+}
+
 pub fn Song.with_tune(self, tune: [Int]) -> Song {
   require tune.size == @layout.lanes, has_each_piece(tune)
   claim result.tune == tune and result.layout == @layout
