@@ -20,7 +20,7 @@ h2 { margin: 0; font: italic 500 1.6rem / 1.2 var(--font-heading) }
 .reached { background: #d5eedd }
 .reached:hover { background: #bde3ca }
 
-.actions { display: flex; align-items: center }
+.actions { display: grid; grid-template-columns: auto 2.25rem; place-items: center }
 
 @media (max-width: 40rem) {
   .book { padding-inline: 0.9rem }

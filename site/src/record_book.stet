@@ -44,6 +44,27 @@ fn take_up(song: Song) {
   studio.set_challenge(none)
 }
 
+action ask_to_forget(lanes: LaneCount, seen: Pair) {
+  skip if running
+
+  lines = Measure.all.filter_map(
+    measure => seen.get(measure).map(it => "Fewest {measure.name}: {size_of(it.song.layout)}.")
+  )
+  is_sure = await dialog.confirm(
+    "Forget your records for {lanes} pieces?",
+    detail: "{lines.join(" ")} Undo won’t bring them back.",
+    accept: "Forget them",
+    decline: "Keep them",
+    is_destructive: true,
+  )
+  if not is_sure { return }
+  records.forget(lanes, seen)
+  @pairs[lanes] = records.pair_for(lanes)
+
+  // The button that had the focus has gone with the records.
+  Window.focus("start-{lanes}")
+}
+
 pub view RecordsButton() {
   <button class="ghost" aria-haspopup="dialog" on.click={open_book()}>
     <Icon name={icons.book_open}/>"Records"
@@ -133,5 +154,13 @@ view Actions(lanes: LaneCount) {
     >
       "Start"
     </button>
+    if @pairs.get(lanes) is some(pair) and not pair.is_empty() {
+      <IconButton
+        label="Forget your records for {lanes} pieces"
+        icon={icons.trash_2}
+        class="small"
+        on.click={ask_to_forget(lanes, pair)}
+      />
+    }
   </div>
 }

@@ -71,3 +71,18 @@ fn describe(song: Song, measures: [Measure]) -> Text {
 
   "{which} with {song.layout.lanes} pieces: {size_of(song.layout)}"
 }
+
+// Forgets one size's records, unless they're no longer those that were `seen`.
+pub fn forget(lanes: LaneCount, seen: Pair) {
+  if pair_for(lanes) != seen {
+    toasts.show("Nothing was forgotten, since another tab has changed those records.")
+    return
+  }
+
+  for measure in Measure.all {
+    if not Storage.set(:local, key_of(lanes, measure), none) {
+      toasts.show("This browser wouldn’t forget those records.", kind: :error, duration: 10s)
+      return
+    }
+  }
+}
