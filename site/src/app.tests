@@ -1,6 +1,6 @@
 import test_tabs { css, open_tab, wait }
 import ./sound/speaker { Speaker }
-import ./visitor { SilentSpeaker, bar, gates }
+import ./visitor { SilentSpeaker, bar, gates, pick }
 
 with test_tabs
 
@@ -45,6 +45,30 @@ test "the page fits a phone, and a long board scrolls to the bar that's playing"
   wait(11s)
   box = tab.bounding_box(css(".sounding #bar-6"))
   expect 0.0 < box.x and box.x + box.width < 390.0
+}
+
+// Removing a gate sets a record, and removing another lets the sea win. Both have dashed gates.
+test "twelve pieces fit 1366 by 768 with the hint and every figure"
+    with Speaker = SilentSpeaker {} {
+  set_time_limit(120s)
+  tab = open_tab(
+    "/#lkjihgfedcba.aibhcgdlekfj.abcfdegjhikl.acbgfkjl.adbcegfhiljk.bedfgihk.bdcfgjik.cdefghij.egfh.defghi.abkl"
+  )
+  tab.resize(1366, 768)
+  for name in ["A10", "D9"] {
+    pick(tab, [name])
+    tab.press("d")
+    expect tab.is_visible(css(".idle-note"))
+
+    // These tests draw no scroll bar, and one can take 17 pixels from under the board.
+    top = tab.bounding_box(css(".masthead")).y
+    hint = tab.bounding_box(css(".hint"))
+    expect hint.y + hint.height + 17.0 - top <= 768.0
+    expect tab.bounding_boxes(css(".verdict > *")).all(box => box.y + box.height - top <= 768.0)
+    expect not tab.overflows_horizontally(css(".verdict, .tally"))
+    figures = tab.bounding_box(css(".tally"))
+    expect not tab.bounding_boxes(css(".toast")).any(toast => toast.overlaps(figures))
+  }
 }
 
 test "pressing things at random never breaks the page" with Speaker = SilentSpeaker {} {

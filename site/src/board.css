@@ -1,11 +1,15 @@
 .board {
-  --lane: clamp(34px, calc(376px / var(--lanes)), 64px);
+  --least-lane: 34px;
+  --lane: clamp(var(--least-lane), calc(376px / var(--lanes)), 64px);
   --glass: min(calc(var(--lane) * 0.8), 38px);
   --heading: 2rem;
   display: flex;
   padding: 0.5rem 0 0.25rem 1rem;
   user-select: none;
 }
+
+/* On a laptop's screen, this leaves room for twelve lanes, a scroll bar and the hint. */
+@media (min-width: 62.01rem) and (max-height: 51rem) { .board { --least-lane: 30px } }
 
 /* A faint line runs along each lane, even where there are no columns yet. */
 .stages {

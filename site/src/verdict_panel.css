@@ -28,7 +28,10 @@ h2 {
 .finding p { margin: 0 }
 
 figure { margin: 0 }
-figure svg { display: block; width: 100%; height: auto; overflow: visible }
+
+/* A grain is never wider than 1.5rem, however few there are. */
+figure svg { display: block; width: min(100%, var(--across) * 1.5rem); height: auto; overflow: visible }
+
 figcaption { margin-top: 0.35rem; color: #5d6a62; font-size: 0.78rem }
 .sorted { fill: #a9d3bf; transition: fill 0.6s }
 .sound .sorted { fill: #3fae8b }
@@ -51,6 +54,11 @@ figcaption { margin-top: 0.35rem; color: #5d6a62; font-size: 0.78rem }
 .tally div { display: flex; align-items: baseline; justify-content: space-between; gap: 0.4rem }
 .tally dt { color: #5d6a62; font-size: 0.82rem; font-weight: 400 }
 .tally dd { margin: 0; font: 500 1.3rem var(--font-heading) }
+
+@media (min-width: 62.01rem) and (max-height: 51rem) {
+  .verdict { gap: 0.6rem }
+  figure svg { max-width: 12rem }
+}
 
 /* Below the board, the grains go beside the words. */
 @media (max-width: 62rem) {

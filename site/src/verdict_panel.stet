@@ -84,6 +84,7 @@ view Grains() {
   <figure>
     <svg
       viewBox="0 0 {@shingle.across} {@shingle.down}"
+      style.--across={@shingle.across}
       role="presentation"
       on.click={play_nearest(event)}
     >

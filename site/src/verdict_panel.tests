@@ -1,6 +1,6 @@
 import test_tabs { BrowserTab, css, open_tab }
 import ./sound/speaker { Speaker }
-import ./visitor { SilentSpeaker, finding, gates, hint, pick, tally }
+import ./visitor { SilentSpeaker, bar, finding, gates, hint, pick, tally }
 
 with test_tabs, Speaker = SilentSpeaker {}
 
@@ -88,4 +88,18 @@ test "a layout that sorts is told how far it is from each goal" {
     == ["It can be done with 1 gate fewer.", fewest_columns, invitation]
   expect remarks_on("dcba.ab..cd.ac.bd.bc")
     == [fewest_gates, "It can be done with 3 columns fewer.", invitation]
+}
+
+test "grains stay small with few pieces, and a red one can still be picked" {
+  set_time_limit(120s)
+  tab = open_tab("/")
+  for (link, across) in [("ba", 2.0), ("cba", 4.0), ("dcba", 4.0)] {
+    tab.visit("/#{link}")
+    expect tab.bounding_box(css("figure svg")).width == 24.0 * across
+  }
+
+  tab.point_at(css("figure svg"), 1.5, 1.5)
+  tab.pointer_down()
+  tab.pointer_up()
+  expect bar(tab, 0) == "4 1 4 1"
 }
