@@ -1,4 +1,5 @@
 // The board: the tune on the left, and then each column of gates with the bar that it makes.
+import icons { Icon }
 import ./bar { Bar }
 import ./column_menu { ColumnMenu }
 import ./drawing { lane_name, stage_width }
@@ -14,12 +15,32 @@ const tune_width = 80
 const spare_width = 52
 
 pub view Board() {
+  var scrolled = 0.0
+
   <div class="board" style.--lanes={studio.lanes} style.--beat="{player.beat_seconds}s">
     <LaneNames/>
-    <div class="stages" id="stages">
-      <TuneStage/>
-      for at in 0..studio.open_columns { <Stage at={at}/> }
+    <div class="window">
+      <div class="stages" id="stages" on.scroll={@scrolled = event.left}>
+        <TuneStage/>
+        for at in 0..studio.open_columns { <Stage at={at}/> }
+      </div>
+      <EdgeMarks scrolled={@scrolled}/>
     </div>
+  </div>
+}
+
+// Marks each edge that has more of the board beyond it. The style sheet compares these lengths with
+// the window's, so that nothing has to be measured.
+view EdgeMarks(scrolled: F64) {
+  live full_width = tune_width
+    + studio.layout.columns.sum(stage_width)
+    + if studio.layout.is_full() { 0 } else { spare_width }
+
+  <div class="more before" aria-hidden="true" style.--behind="{scrolled}px">
+    <Icon name={icons.chevrons_left}/>
+  </div>
+  <div class="more after" aria-hidden="true" style.--ahead="{F64(@full_width) - scrolled}px">
+    <Icon name={icons.chevrons_right}/>
   </div>
 }
 

@@ -1,5 +1,5 @@
-import test_tabs { BrowserTab, css, open_tab }
-import ./visitor { peg }
+import test_tabs { BrowserTab, css, open_tab, wait }
+import ./visitor { choose_layout, peg }
 
 with test_tabs
 
@@ -34,4 +34,37 @@ test "a piece keeps its color from bar to bar, and its trail shows where it went
   expect tab.attribute(white_trail, "style") == "--pale: 1;"
   expect tab.attribute(white_trail, "d") == "M 0 83.33 H 0 C 50 83.33 50 16.67 100 16.67 H 100"
   expect tab.attribute(css("#bar-1 li:last-child"), "style") == "--drop: 2;"
+}
+
+fn is_marked(tab: BrowserTab, edge: Str) -> Bool {
+  tab.bounding_boxes(css(".more.{edge}")).any(box => box.width > 0.0)
+}
+
+// Scrolls the board sideways, and says whether its left and right edges are then marked.
+fn marks_after(tab: BrowserTab, pixels: F64) -> (Bool, Bool) {
+  tab.scroll_by(css("#stages"), pixels, 0.0)
+  wait(1s)
+  (is_marked(tab, "before"), is_marked(tab, "after"))
+}
+
+test "an edge of the board is marked just when there's more beyond it" {
+  set_time_limit(120s)
+  tab = open_tab("/#lkjihgfedcba")
+  tab.resize(1366, 768)
+  expect marks_after(tab, 0.0) == (false, false)
+  choose_layout(tab, "Worn smooth")
+  expect marks_after(tab, 0.0) == (false, true)
+  expect marks_after(tab, 40.0) == (true, true)
+  expect marks_after(tab, 1000.0) == (true, false)
+  tab.click("Undo")
+  expect marks_after(tab, 0.0) == (false, false)
+}
+
+test "a full board on a phone is marked until its very end" {
+  set_time_limit(120s)
+  tab = open_tab("/#dcba{".acbd.ad".repeat(12)}")
+  tab.resize(390, 800)
+  expect marks_after(tab, 0.0) == (false, true)
+  expect marks_after(tab, 5000.0) == (true, false)
+  expect marks_after(tab, -30.0) == (true, true)
 }
