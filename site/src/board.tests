@@ -23,6 +23,16 @@ test "a lane's name, pieces, pegs and gates are all drawn level, with lane A at 
   expect is_level(gate.y, lane_d) and is_level(gate.y + gate.height, lane_b)
 }
 
+test "a gate stands clear of the free pegs that it passes" {
+  tab = open_tab("/#dcba.ad")
+  tab.resize(each(390, 1366), 768)
+  gate = tab.bounding_box(css(".gate"))
+  for name in ["B1", "C1"] {
+    box = tab.bounding_box(peg(name))
+    expect (box.x + box.width / 2.0 - gate.x).abs() >= 14.0
+  }
+}
+
 test "a piece keeps its color from bar to bar, and its trail shows where it went" {
   tab = open_tab("/#cab.ac")
   for (piece, style) in [("1", "--pale: 0;"), ("2", "--pale: 0.5;"), ("3", "--pale: 1;")] {
@@ -32,7 +42,7 @@ test "a piece keeps its color from bar to bar, and its trail shows where it went
 
   white_trail = css("#column-1 .trails path:first-child")
   expect tab.attribute(white_trail, "style") == "--pale: 1;"
-  expect tab.attribute(white_trail, "d") == "M 0 83.33 H 0 C 50 83.33 50 16.67 100 16.67 H 100"
+  expect tab.attribute(white_trail, "d") == "M 0 83.33 H 0 C 27 83.33 27 16.67 54 16.67 H 100"
   expect tab.attribute(css("#bar-1 li:last-child"), "style") == "--drop: 2;"
 }
 

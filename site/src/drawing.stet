@@ -27,7 +27,22 @@ pub fn Tracks.of(column: Column) -> Tracks {
     }
   }
 
+  // The pegs stand in the middle. A gate that ran through a free one would look joined to it, so
+  // then they get the middle track to themselves.
+  if column.gates.any(gate => passes_free_peg(gate, column)) {
+    if tracks.size % 2 == 1 { tracks.push([]) }
+    tracks.insert(tracks.size / 2, [])
+  }
+
   Tracks { gates: tracks }
+}
+
+fn passes_free_peg(gate: Gate, column: Column) -> Bool {
+  for lane in gate.low + 1..gate.high {
+    if column.is_free(lane) { return true }
+  }
+
+  false
 }
 
 pub fn Tracks.count(self) -> Int { max(@gates.size, 1) }

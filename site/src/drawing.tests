@@ -15,6 +15,19 @@ test "gates share a track only if they don't overlap" (pairs: List<(Lane, Lane)>
   }
 }
 
+test "no gate passes within a track's width of a free peg" (pairs: List<(Lane, Lane)>) {
+  for column in any_layout(12, pairs).columns {
+    tracks = Tracks.of(column)
+    for gate in column.gates {
+      for lane in gate.low..gate.high {
+        if column.is_free(lane) {
+          expect (tracks.x(gate) - 50.0).abs() > 69.9 / F64(tracks.count())
+        }
+      }
+    }
+  }
+}
+
 test "a trail changes lanes only where its gate swaps" {
   column = layout_of(4, [[(0, 1), (2, 3)]]).columns[0]
   expect trail(column, [2, 1, 3, 4], 0) == "M 0 87.50 H 0 C 50 87.50 50 62.50 100 62.50 H 100"
