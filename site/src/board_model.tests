@@ -3,7 +3,9 @@
 import random
 import test_tabs { BrowserTab, css, open_tab, wait }
 import ./sound/speaker { Speaker }
-import ./visitor { SilentSpeaker, bar, finding, gates, outcome, pick }
+import ./visitor {
+  SilentSpeaker, bar, book_row, finding, gates, outcome, pick, stored_records, tally,
+}
 
 with test_tabs, Speaker = SilentSpeaker {}
 
@@ -46,6 +48,54 @@ fn Model.resize(edit self, tune: [Int]) {
   for edit column in @columns { column.retain(gate => lanes_of(gate).1 < tune.size) }
 }
 
+fn Model.packed(self) -> Model {
+  var columns = List<List<Text>>()
+  for gate in @columns.flat_map(column => column) {
+    last = columns.find_last_where(
+      column => column.any(earlier => earlier.has(gate[0]) or earlier.has(gate[1]))
+    )
+    at = (last else -1) + 1
+    if at == columns.size { columns.push([]) }
+    columns[at].push(gate)
+  }
+
+  Model { ..self, columns }
+}
+
+fn Model.gate_count(self) -> Int { @columns.sum(column => column.size) }
+
+fn Model.counts(self) -> Text { "{@gate_count()}/{@columns.size}" }
+
+fn Model.link(self) -> Text {
+  tune = @tune.map(piece => lane_names[piece - 1..piece]).join("")
+  (tune + @columns.map(column => ".{column.join("")}").join("")).lower_ascii()
+}
+
+// The records for gates and for columns are the first best of all the edits that sorted.
+fn best_of(entries: [Model], size: Int) -> List<Model> {
+  rivals = entries.filter(entry => entry.tune.size == size)
+  if rivals.is_empty() { return [] }
+  [
+    rivals.sorted_by(it => (it.gate_count(), it.columns.size))[0],
+    rivals.sorted_by(it => (it.columns.size, it.gate_count()))[0],
+  ]
+}
+
+fn expect_stored_records(tab: BrowserTab, entries: [Model]) {
+  for size in 2..=6 {
+    expect stored_records(tab, size).filter(text => text != "")
+      == best_of(entries, size).map(best => best.link())
+  }
+}
+
+fn expect_book(tab: BrowserTab, entries: [Model]) {
+  tab.click("Records")
+  for size in 2..=6 {
+    counts = best_of(entries, size).map(best => best.counts()).join(" ")
+    expect book_row(tab, size).replace("*", "") == if counts == "" { "- -" } else { counts }
+  }
+}
+
 fn first_bar(tab: BrowserTab) -> List<Int> {
   bar(tab, 0).split(' ').list().map(piece => piece.to_int() else panic("a piece has a number"))
 }
@@ -73,6 +123,8 @@ fn expect_board(tab: BrowserTab, model: Model) {
 
   for at, column in model.columns { expect gates(tab, at + 1) == column.sorted().join(" ") }
   expect bar(tab, model.columns.size + 1) == ""
+  expect tally(tab).starts_with("{model.counts()} against")
+  expect tab.is_disabled("Pack") == (model.packed() == model)
 }
 
 // These share a tune, so that the sea's may outlast a link. The last sorts everything.
@@ -91,6 +143,7 @@ type Step =
   | join(column: Int, low: Int, high: Int)
   | remove_column(Int)
   | insert_column(Int)
+  | pack
   | more_pieces
   | fewer_pieces
   | shuffle
@@ -116,6 +169,10 @@ fn change(tab: BrowserTab, edit model: Model, step: Step) {
       tab.click("Options for column {at + 1}")
       tab.click("Insert a column before")
       model.columns.insert(at, [])
+    }
+    :pack => {
+      tab.press_in("Pack", "enter")
+      model = model.packed()
     }
     :more_pieces if size < 6 => {
       tab.click("More pieces")
@@ -166,6 +223,7 @@ fn follow(steps: [Step]) {
   tab.store(:local, "song", `"cdab.abcd"`)
   tab.reload()
   var model = Link.early.model(), past = List<Model>(), future = List<Model>()
+  var entries = List<Model>()
   ask_the_sea(tab, model)
   for step in steps {
     (before, challenge) = (copy model, sea_tune(tab))
@@ -180,12 +238,17 @@ fn follow(steps: [Step]) {
       }
     }
 
+    is_edit = step is :join(_, _, _) | :remove_column(_) | :insert_column(_) | :pack
+    if is_edit and model != before and model.defeats().is_empty() { entries.push(model) }
+    expect_stored_records(tab, entries)
     expect_board(tab, model)
     if step is not :ask_the_sea and challenge is some(tune) {
       stays = step != :adopt and model.tune == before.tune and model.is_defeated_by(tune)
       expect sea_tune(tab) == if stays { challenge } else { none }
     }
   }
+
+  expect_book(tab, entries)
 }
 
 fn ask_the_sea(tab: BrowserTab, model: Model) {
@@ -230,6 +293,26 @@ test "the board agrees with a plain model, and the sea's tune defeats it, after 
   set_time_limit(120s)
   var dice = random.new(each(0..6)), steps = List<Step>()
   for _ in 0..40 { steps.push(random_step(edit dice)) }
+  follow(steps)
+}
+
+// These stay near a layout that sorts, so that records are often set, tied and beaten.
+fn step_near_records(edit dice: random.Rng) -> Step {
+  match dice.below(12) {
+    0 | 1 => :open(:whole)
+    2 | 3 => :insert_column(dice.below(3))
+    4 | 5 => :join(3 + dice.below(2), dice.below(4), dice.below(4))
+    6 => :pack
+    7 => :fewer_pieces
+    8 => :shuffle
+    else => random_step(edit dice)
+  }
+}
+
+test "Pack and the records agree with a plain model, after any changes" {
+  set_time_limit(120s)
+  var dice = random.new(each(0..6)), steps: List<Step> = [:open(:crossed), :pack, :open(:whole)]
+  for _ in 0..40 { steps.push(step_near_records(edit dice)) }
   follow(steps)
 }
 
