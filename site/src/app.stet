@@ -8,6 +8,7 @@ import ./masthead { Masthead }
 import ./outcome { Outcome }
 import ./pegs
 import ./record_book { RecordBook }
+import ./records
 import ./saving
 import ./sound/speaker { BrowserSpeaker, Speaker }
 import ./staff { StaffLegend }
@@ -19,6 +20,9 @@ with Speaker = BrowserSpeaker {}
 
 // Nothing on the page deletes a song unless it has asked, and been told yes.
 claim before saving.delete(_) { dialog.confirm returned true }
+
+// Nor does it forget records.
+claim before records.forget(_, _) { dialog.confirm returned true }
 
 view Page() {
   <div class="page light" on.keydown={keys.press(event)}>

@@ -42,6 +42,11 @@ fn store(record: Record, measure: Measure) -> Bool {
 
 // Gives the song each record that it has earned, and says so.
 pub fn enter(song: Song) {
+  // A record is stored only over one that has just been read from its place, and that it beats.
+  claim before store(new, way) {
+    last look_up(new.song.layout.lanes, way) returned holder and new.beats(holder, way)
+  }
+
   record = Record.of(song) else return
   var stored = List<Measure>(), refused = List<Measure>()
   for measure in Measure.all {

@@ -47,7 +47,7 @@ pub spec fn has_room(layout: Layout, at: Int, gate: Gate) -> Bool {
 }
 
 // The gate has joined that column, and nothing else has changed.
-spec fn has_gained(before: Layout, after: Layout, at: Int, gate: Gate) -> Bool {
+pub spec fn has_gained(before: Layout, after: Layout, at: Int, gate: Gate) -> Bool {
   after.columns.size == max(before.columns.size, at + 1)
     and gates_in(after, at) == gates_in(before, at) + [gate]
     and every other in 0..before.columns.size {
