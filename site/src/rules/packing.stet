@@ -71,8 +71,6 @@ proof fn acts_last(before: Layout, after: Layout, at: Int, gate: Gate, end: Int,
       gate,
       before.columns[end - 1].gates,
     )
-  } else {
-    prove after.columns[..at] == before.columns[..at]
   }
 }
 
