@@ -1,4 +1,4 @@
-.book { width: min(48rem, 100vw - 1rem); max-width: none; padding: 1rem 1.25rem; background: #fbf6ea; color: var(--ink) }
+.book { width: min(50rem, 100vw - 1rem); max-width: none; padding: 1rem 1.25rem; background: #fbf6ea; color: var(--ink) }
 
 header { display: grid; grid-template-columns: 1fr auto auto; align-items: center; gap: 0 1rem; margin: 0 }
 h2 { margin: 0; font: italic 500 1.6rem / 1.2 var(--font-heading) }
@@ -20,7 +20,7 @@ h2 { margin: 0; font: italic 500 1.6rem / 1.2 var(--font-heading) }
 .reached { background: #d5eedd }
 .reached:hover { background: #bde3ca }
 
-.actions { display: grid; grid-template-columns: auto 2.25rem; place-items: center }
+.actions { display: grid; grid-template-columns: auto 4rem; place-items: center }
 
 @media (max-width: 40rem) {
   .book { padding-inline: 0.9rem }

@@ -4,7 +4,6 @@ import icons { Icon }
 import storage
 import extra/data_table
 import widgets/dialog
-import ./icon_button { IconButton }
 import ./records { Pair }
 import ./rules/column { max_lanes }
 import ./rules/layout { LaneCount, min_lanes }
@@ -80,7 +79,11 @@ pub view RecordBook() {
           <Icon name={icons.star}/><b>"{@goals_reached} of {rows.size * Measure.all.size}"</b>
           " goals reached"
         </p>
-        <IconButton label="Close the book" icon={icons.x} on.click={@is_open = false}/>
+        // The book's buttons have no tooltips, since one would take the Escape that should close
+        // it.
+        <button class="ghost icon" aria-label="Close the book" on.click={@is_open = false}>
+          <Icon name={icons.x}/>
+        </button>
       </header>
       if @is_empty {
         <p class="how">
@@ -100,7 +103,7 @@ view Sizes() {
     data_table.column("size", "Size", sortable: false, has_data: false),
     data_table.column("gates", "Fewest gates", sortable: false, has_data: false),
     data_table.column("columns", "Fewest columns", sortable: false, has_data: false),
-    data_table.actions_column("Actions", width: 110),
+    data_table.actions_column("Actions", width: 130),
   ]
   live table = data_table.table(rows, row => "{row.lanes}", @columns)
 
@@ -155,12 +158,13 @@ view Actions(lanes: LaneCount) {
       "Start"
     </button>
     if @pairs.get(lanes) is some(pair) and not pair.is_empty() {
-      <IconButton
-        label="Forget your records for {lanes} pieces"
-        icon={icons.trash_2}
-        class="small"
+      <button
+        class="ghost small"
+        aria-label="Forget your records for {lanes} pieces"
         on.click={ask_to_forget(lanes, pair)}
-      />
+      >
+        "Forget"
+      </button>
     }
   </div>
 }

@@ -170,6 +170,20 @@ test "a stored record that's damaged, doesn't sort or is for another size isn't 
   expect book(tab, 4) == "- 6/3*, 2 of 22"
 }
 
+// Measuring the book takes this test to Chromium, where a tooltip would take the first Escape.
+test "the book fits a laptop, and one Escape closes it" {
+  set_time_limit(120s)
+  tab = open_tab("/#ba")
+  tab.resize(1366, 768)
+  pick(tab, ["A1", "B1"])
+  tab.press_in("Records", "enter")
+  wait(1s)
+  last_row = tab.bounding_box(css("#start-12"))
+  expect last_row.y + last_row.height <= 768.0 and not tab.overflows_horizontally(css(".sizes"))
+  tab.press("escape")
+  expect not tab.is_visible("Your records") and tab.is_focused("Records")
+}
+
 test "the book fits a phone, and a finger can reach its last record" {
   set_time_limit(120s)
   tab = open_tab("/#lkjihgfedcba")
