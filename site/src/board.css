@@ -11,10 +11,10 @@
 /* On a laptop's screen, this leaves room for twelve lanes, a scroll bar and the hint. */
 @media (min-width: 62.01rem) and (max-height: 51rem) { .board { --least-lane: 30px } }
 
-.window { position: relative; flex: 1; min-width: 0 }
-
 /* A faint line runs along each lane, even where there are no columns yet. */
 .stages {
+  position: relative;
+  flex: 1;
   display: flex;
   overflow-x: auto;
   padding: 0 0.75rem 0.25rem 0;
@@ -24,29 +24,28 @@
   background-size: 100% calc(var(--lane) * (var(--lanes) - 0.5));
 }
 
-/* A mark has its full width once a few pixels are hidden beyond its edge, and none before that. */
-.more {
+/* The marks rest at the two ends of a strip as long as the board, where they're clipped away. If an
+   end is out of view, its mark sticks to the edge of the view instead, and so shows. */
+.edges {
   position: absolute;
   inset-block: 0;
   z-index: 2;
-  width: clamp(0px, (var(--hidden) - 4px) * 100, 2.75rem);
-  overflow: hidden;
-  color: var(--brass);
+  display: flex;
+  justify-content: space-between;
+  width: calc(var(--least-width) + 0.75rem);
+  clip-path: inset(0 24px);
   pointer-events: none;
 }
 
-.more.before { --hidden: var(--behind); left: 0; background: linear-gradient(to right, var(--pool), transparent) }
-.more.after { --hidden: calc(var(--ahead) - 100%); right: 0; background: linear-gradient(to left, var(--pool), transparent) }
+.more { position: sticky; width: 24px; color: var(--brass) }
+.more.before { left: 0; background: linear-gradient(to right, var(--pool), transparent) }
+.more.after { right: -0.75rem; background: linear-gradient(to left, var(--pool), transparent) }
 
 .more :global(svg) {
-  position: absolute;
-  top: 0.3rem;
-  width: 1.4rem;
-  height: 1.4rem;
-  background: radial-gradient(closest-side, var(--pool) 60%, transparent);
+  width: 24px;
+  height: var(--heading);
+  background: radial-gradient(closest-side, var(--pool) 70%, transparent);
 }
-
-.more.after :global(svg) { right: 0.3rem }
 
 .stage {
   flex: 1 0;

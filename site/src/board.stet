@@ -15,32 +15,24 @@ const tune_width = 80
 const spare_width = 52
 
 pub view Board() {
-  var scrolled = 0.0
-
   <div class="board" style.--lanes={studio.lanes} style.--beat="{player.beat_seconds}s">
     <LaneNames/>
-    <div class="window">
-      <div class="stages" id="stages" on.scroll={@scrolled = event.left}>
-        <TuneStage/>
-        for at in 0..studio.open_columns { <Stage at={at}/> }
-      </div>
-      <EdgeMarks scrolled={@scrolled}/>
+    <div class="stages" id="stages">
+      <TuneStage/>
+      for at in 0..studio.open_columns { <Stage at={at}/> }
+      <EdgeMarks/>
     </div>
   </div>
 }
 
-// Marks each edge that has more of the board beyond it. The style sheet compares these lengths with
-// the window's, so that nothing has to be measured.
-view EdgeMarks(scrolled: F64) {
-  live full_width = tune_width
-    + studio.layout.columns.sum(stage_width)
-    + if studio.layout.is_full() { 0 } else { spare_width }
+// Marks each edge that has more of the board beyond it.
+view EdgeMarks() {
+  live spare = if studio.layout.is_full() { 0 } else { spare_width }
+  live least_width = tune_width + studio.layout.columns.sum(stage_width) + @spare
 
-  <div class="more before" aria-hidden="true" style.--behind="{scrolled}px">
-    <Icon name={icons.chevrons_left}/>
-  </div>
-  <div class="more after" aria-hidden="true" style.--ahead="{F64(@full_width) - scrolled}px">
-    <Icon name={icons.chevrons_right}/>
+  <div class="edges" aria-hidden="true" style.--least-width="{@least_width}px">
+    <div class="more before"><Icon name={icons.chevrons_left}/></div>
+    <div class="more after"><Icon name={icons.chevrons_right}/></div>
   </div>
 }
 

@@ -46,8 +46,15 @@ test "a piece keeps its color from bar to bar, and its trail shows where it went
   expect tab.attribute(css("#bar-1 li:last-child"), "style") == "--drop: 2;"
 }
 
+// A mark is 24 pixels wide, and as much is clipped off each end of its strip. In these tests it has
+// to show whole, or not at all.
 fn is_marked(tab: BrowserTab, edge: Str) -> Bool {
-  tab.bounding_boxes(css(".more.{edge}")).any(box => box.width > 0.0)
+  (window, strip) = (tab.bounding_box(css("#stages")), tab.bounding_box(css(".edges")))
+  mark = tab.bounding_box(css(".more.{edge}"))
+  left = max(mark.x, max(window.x, strip.x + 24.0))
+  right = min(mark.x + mark.width, min(window.x + window.width, strip.x + strip.width - 24.0))
+  expect not 1.0 < right - left < 23.0
+  right - left >= 23.0
 }
 
 // Scrolls the board sideways, and says whether its left and right edges are then marked.
