@@ -25,6 +25,10 @@ It's written in Stet. Stet's pages are experimental, and this one has only been 
   is on. You can also ask for one at any time, and take it up in full color.
 - **Layouts** has four classic networks, an empty board and a puzzle. "Add a gate for me" helps with
   any of them, though it won't always reach the fewest gates.
+- **Make it smaller.** The verdict counts gates and columns, against the fewest that can sort. Pack
+  slides every gate as far left as it can go. Arrows at the board's edges show when there's more of it.
+- **Records** is a book of your best layouts for each number of pieces, with a star on each that
+  reaches its goal. From it you can open a record, start any size, or forget a size's records.
 - **Keep it.** The tune and gates are saved in the browser, and fit in a link. The sound can be saved
   as a WAV file.
 - **Other songs.** The saved songs that aren't on the board wait at the end of Layouts, with the one
@@ -123,17 +127,21 @@ These are **proved**, for every layout and tune. Most are in site/src/rules.
 | In full color, that tune has one of each piece, with the paler ones where it had white, and still comes out unsorted. Recoloring it can't panic. | `in_full_color`, `Showing.adopted` |
 | The gates to be dashed are exactly those that no two-color tune makes swap, and then no other tune does either. | `idle_gates`, bit_bars.stet |
 | A suggested gate has a free place to go. | `suggest` |
+| Packing never changes the last bar of any tune. It keeps the number of gates, adds no column, leaves none empty, and can't panic. That each gate lands where the rule says is only tested. | `pack` |
+| A song can be a record just when its layout sorts every tune, even if it's read from storage. | `Record`, `Record.of` |
+| One record beats another just when it has fewer of its own count, or as many and fewer of the other. Any record beats none. | `Record.beats` |
 | On each beat, a piece that moved chimes, one that stayed is the refrain, and a swap clicks once. The last bar resolves if it's sorted, and clashes if it isn't. | `score.sounds_at`, `Column.next_bar` |
 | The speaker never hands the synthesizer anything but the sounds that it was given. That it hands them over at all is only tested. This relies on Stet's experimental model of a page. | `play_aloud` |
 | Saving a change puts the result first, in place of the one saved song that it's told of, if that's still there. Deleting takes just the one. Every other stays, in order, even if it's identical. Telling them the right song, and storing the list, are only tested. | `Collection.save`, `remove` |
-| The page calls its code for deleting a song only after a question has been answered yes. That the question names that song is only tested. This relies on the same model. | app.stet |
+| When an edit is entered for the records, it's stored only where it beats what has just been looked up. That it's stored then, and that looking up and storing use the right key, are only tested. This relies on the same model. | `records.enter` |
+| The page calls its code for deleting a song, or for forgetting records, only after a question has been answered yes. That the question names the right ones is only tested. This relies on the same model. | app.stet |
 
 The proofs stop at those values. They don't say that a control calls the right rule, or that the
 answer is drawn or heard. And they rule out a panic only where the table says so.
 
-Two rules are **checked at run time**, and would stop just that one change: that a shuffled or
-dragged tune has one of each piece, and that a new layout has as many lanes as the tune. Many indexes are
-checked as the page runs too, and `stet review --guards` lists them.
+Two rules are **checked at run time**, and would stop just that one change: that a shuffled, dragged
+or falling tune has one of each piece, and that a new layout has as many lanes as the tune. Many
+indexes are checked as the page runs too, and `stet review --guards` lists them.
 
 The rest is **only tested**:
 
@@ -146,6 +154,11 @@ The rest is **only tested**:
   saving_model.tests has two tabs take turns at changes, links, a layout, deleting, undo, redo and
   reloads, often among identical songs. It also checks that one tab's address leads to its song,
   through Back and Forward.
+- That just your edits set records, that nothing but forgetting removes one, and that the book shows
+  each with its counts, star and total. board_model.tests follows the records too. records.tests,
+  record_book.tests and forgetting.tests add two tabs, full storage and damaged records.
+- That twelve pieces fit 1366 by 768, that the book fits a phone, that the board's edges are marked,
+  and that gates stand clear of free pegs. These are measured in Chromium.
 - That the sea doesn't answer while a piece is held. holding.tests tries a key, a mouse and a finger.
 - That the player takes each beat in turn and in time, answers a lucky tune, and stops when the sea's
   tune is mended.
@@ -156,16 +169,18 @@ The rest is **only tested**:
 - The ready-made layouts, which are judged at every size, and that suggested gates go on until
   the layout sorts everything or the board is full.
 
-The "fewest gates" figures are published results. Tests show that each can be reached, and nothing
-here shows that it can't be beaten.
+The figures for fewest gates and fewest columns are published results. Tests show that each can be
+reached, and nothing here shows that it can't be beaten.
 
 ## The code
 
 site/src/rules has the rules and their proofs, and site/src/sound has the score and the synthesizer.
-Beside them, studio.stet, saving.stet, pegs.stet and player.stet hold the state, and most other files
-are views.
+Beside them, studio.stet, saving.stet, records.stet, pegs.stet and player.stet hold the state, and
+most other files are views.
 
-The page uses Stet's look, icons, menus, dialog, toasts, tooltips, shortcuts, extra/undo, and
-extra/sortable with its dragging. It leaves two parts that might have fit. extra/zoomable pans by dragging, which on
-this board places gates, so the board scrolls sideways instead. widgets/list_keys moves along one
-list, and the pegs are a grid.
+The page uses Stet's look, icons, menus, dialog, toasts, tooltips, shortcuts, extra/undo,
+extra/data_table, and extra/sortable with its dragging. It leaves three parts that might have fit.
+extra/zoomable pans by dragging, which on this board places gates, so the board scrolls sideways
+instead. widgets/list_keys moves along one list, and the pegs are a grid. `storage.records` loads and
+saves a moment later, but an edit has to be compared with the stored record at once, so each record
+is a song's text under a plain key, such as "record/8/gates".
