@@ -12,6 +12,14 @@ It's written in Stet. Stet's pages are experimental, and this one has only been 
     stet prove             # proves the claims
     stet release           # writes the site to site/dist
 
+## A question for the owner
+
+**What should Mirror do when a twin has no room?** One of its lanes may have another gate in that
+column. With an odd number of pieces, a gate on the middle lane even shares that lane with its own
+twin. No lane may use two gates, and no other gate may change, so today your gate is placed alone,
+and the hint says which lane stopped its twin. The other choice is to refuse both, and then the
+middle lane could take no gate while Mirror is on.
+
 ## How to use it
 
 - **Play.** Each stack of glass is a bar, played from lane A upward. Deep green is lowest and white
@@ -44,6 +52,9 @@ These must always hold:
   when you delete it.**
 - **The sea never takes the board by itself while you're holding a piece.**
 - **Packing never changes the last bar of any tune.**
+- **With Mirror on, placing or removing a gate never changes any gate but that one and its twin.
+  With it off, only that one changes.**
+- **One Undo takes back all that one placing or removing did.**
 - **Every record shown sorts every tune, and has the counts shown.**
 - **A record is replaced only by a better one, and disappears only when you forget it.**
 
@@ -72,6 +83,19 @@ Songs:
   can be lost. If the storage is full, the page says so, and the address keeps the song that's on
   the board.
 
+Mirror:
+
+- A gate's twin is its reflection from top to bottom, in the same column. With 8 pieces, AB and GH
+  are twins, and AH is its own.
+- While Mirror is on, placing a gate also places its twin, unless that's already there or has no
+  room. Removing a gate also removes its twin, if that's there. The two are one change to the song,
+  and only the finished result can set a record.
+- The hint names a twin that was placed, was removed or had no room, until the song changes again or
+  a peg is pressed or dragged.
+- Moving a gate's end, "Add a gate for me", Pack and the column menus take no notice of Mirror.
+- Mirror is off when the page loads, and stays as you set it when you open another song. Switching
+  it changes no song, and isn't a step of Undo.
+
 Columns and packing:
 
 - Empty columns count, and New doesn't. The fewest gates and the fewest columns are separate goals,
@@ -92,6 +116,7 @@ Records:
 - Opening a record, or starting a size with no gates and a falling tune, opens a new song, as a
   ready-made layout does. If the board already has that tune and those gates, it stays the same
   song. If the sea's tune was on the board, it makes way.
+- The book opens with the board's size in view.
 - Forgetting takes both records of one size, and the page asks first. Undo doesn't bring them back.
   If another tab changes them while the page is asking, neither is forgotten.
 - Records aren't saved songs, so changing, undoing or deleting a song leaves them alone. They
