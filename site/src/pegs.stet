@@ -2,11 +2,15 @@
 import ./drawing { lane_name }
 import ./player
 import ./rules/advice { Placement }
-import ./rules/column { Lane, gate_between }
+import ./rules/column { Gate, Lane, gate_between }
+import ./rules/mirror { Twin }
 import ./rules/song { Song }
 import ./studio
 
 pub data Peg { column: Int, lane: Lane }
+
+// Whether a gate is placed and removed together with its twin.
+pub var is_mirroring = false
 
 // The first end of a gate that's being placed.
 pub var picked: Peg? = none
@@ -50,6 +54,8 @@ task forget_on_change {
   cancel()
 }
 
+pub fn set_mirroring(is_on: Bool) { @is_mirroring = is_on }
+
 pub fn cancel() {
   @picked = none
   @stretch = none
@@ -91,8 +97,14 @@ fn join(anchor: Peg, lane: Lane) {
   if studio.layout.gate_at(anchor.column, lane) == gate { return }
 
   var layout = copy studio.layout
-  layout.remove_gate(anchor.column, anchor.lane)
-  if layout.place(anchor.column, gate) {
+  is_placed = if @is_mirroring and not is_taken(anchor) {
+    mirror.place(edit layout, anchor.column, gate) is not none
+  } else {
+    layout.remove_gate(anchor.column, anchor.lane)
+    layout.place(anchor.column, gate)
+  }
+
+  if is_placed {
     studio.edit_layout(layout)
     player.ring(:click(gate.low))
   } else {
@@ -116,6 +128,11 @@ pub fn add_suggested_gate() {
 
 fn remove_gate(peg: Peg) {
   var layout = copy studio.layout
-  layout.remove_gate(peg.column, peg.lane)
+  if @is_mirroring {
+    _ = mirror.remove(edit layout, peg.column, peg.lane)
+  } else {
+    layout.remove_gate(peg.column, peg.lane)
+  }
+
   studio.edit_layout(layout)
 }

@@ -1,6 +1,6 @@
-import test_tabs { BrowserTab, css, open_tab, wait }
+import test_tabs { css, open_tab, wait }
 import ./sound/speaker { Speaker }
-import ./visitor { SilentSpeaker, bar, gates, hint, peg, pick }
+import ./visitor { SilentSpeaker, bar, drag_and_hold, gates, hint, peg, pick }
 
 with test_tabs, Speaker = SilentSpeaker {}
 
@@ -87,12 +87,6 @@ test "a mouse can place a gate and remove one, even just after a drag" {
   for name in ["F6", "G6", "B6", "A5", "C4"] { tab.click(peg(name)) }
   expect gates(tab, 6) == "AH DE FG" and gates(tab, 4) == "DF"
   expect hint(tab).starts_with("Pick two pegs")
-}
-
-fn drag_and_hold(tab: BrowserTab, from: Str, to: Str) {
-  tab.point_at(peg(from), 20.0, 20.0)
-  tab.pointer_down()
-  tab.point_at(peg(to), 20.0, 20.0)
 }
 
 test "dragging between pegs shows the gate, and then places it" {

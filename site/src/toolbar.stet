@@ -2,6 +2,7 @@
 import icons { Icon }
 import ./icon_button { IconButton }
 import ./layout_menu { LayoutMenu }
+import ./pegs
 import ./record_book { RecordsButton }
 import ./rules/column { max_lanes }
 import ./rules/layout { min_lanes }
@@ -14,6 +15,7 @@ pub view Toolbar() {
     <PackButton/>
     <LayoutMenu/>
     <RecordsButton/>
+    <MirrorSwitch/>
     <div class="group" role="group" aria-label="History">
       <IconButton
         label="Undo"
@@ -52,6 +54,20 @@ view PackButton() {
   >
     <Icon name={icons.arrow_left_to_line}/>"Pack"
   </button>
+}
+
+// A browser flips a switch only by Space, and Enter works every other control here.
+view MirrorSwitch() {
+  <label class="mirror" data-tip="Place and remove each gate with its twin">
+    <input
+      type="checkbox"
+      role="switch"
+      checked={pegs.is_mirroring}
+      on.change={pegs.set_mirroring(checked)}
+      on.keydown.enter={if not event.repeat { pegs.set_mirroring(not pegs.is_mirroring) }}
+    />
+    "Mirror"
+  </label>
 }
 
 view PieceCount() {

@@ -34,6 +34,12 @@ pub fn pick(tab: BrowserTab, names: [Str]) {
   for name in names { tab.press_in(peg(name), "enter") }
 }
 
+pub fn drag_and_hold(tab: BrowserTab, from: Str, to: Str) {
+  tab.point_at(peg(from), 20.0, 20.0)
+  tab.pointer_down()
+  tab.point_at(peg(to), 20.0, 20.0)
+}
+
 pub fn hint(tab: BrowserTab) -> Text { tab.texts(css(".hint")).join("") }
 
 // A speaker that makes no noise. What it was asked to play is in `Speaker.play.calls`.
