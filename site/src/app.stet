@@ -48,7 +48,7 @@ view Pool() {
     <Outcome/>
     <Board/>
     <footer>
-      <p class="hint" class.refused={pegs.refusal is not none} role="status">{pegs.hint}</p>
+      <p class="hint" class.refused={pegs.is_warning} role="status">{pegs.hint}</p>
       <StaffLegend/>
     </footer>
   </div>

@@ -14,6 +14,8 @@ pub fn lane_at(y: F64, lanes: Int) -> Lane? {
 // Lanes go by letters, so that they aren't mistaken for the numbered pieces.
 pub fn lane_name(lane: Int) -> Text { "ABCDEFGHIJKL"[lane..lane + 1] }
 
+pub fn gate_name(gate: Gate) -> Text { lane_name(gate.low) + lane_name(gate.high) }
+
 // Gates that would overlap stand side by side, on separate tracks.
 pub data Tracks { gates: List<List<Gate>> }
 

@@ -1,5 +1,5 @@
 // One column of gates, drawn over its pegs and the trails of the pieces that cross it.
-import ./drawing { Tracks, lane_name, lane_y }
+import ./drawing { Tracks, gate_name, lane_y }
 import ./glass { paleness }
 import ./pegboard { Pegboard }
 import ./pegs
@@ -50,7 +50,7 @@ view LooseGate(stretch: pegs.Stretch) {
 view GateMark(gate: Gate, x: F64, ...div) {
   <div
     class="gate"
-    data-lanes="{lane_name(gate.low)}{lane_name(gate.high)}"
+    data-lanes={gate_name(gate)}
     style.left="{x}%"
     style.top="{lane_y(gate.high, studio.lanes)}%"
     style.bottom="{100.0 - lane_y(gate.low, studio.lanes)}%"

@@ -19,6 +19,15 @@ pub view Guide() {
       </p>
     </section>
     <section>
+      <h2>"Mirror, for twins"</h2>
+      <p>
+        "A gate’s twin is its reflection from top to bottom, in the same column. With 8 pieces, the "
+        "gates AB and GH are twins. While Mirror is on, placing or removing a gate does the "
+        "same to its twin, and one Undo takes back both. If a twin’s lane is taken, your gate goes in "
+        "alone. Moving an end moves only that gate."
+      </p>
+    </section>
+    <section>
       <h2>"The sea’s test"</h2>
       <p>
         "Twelve pieces make 479,001,600 tunes, but the sea need only try the 4,096 made of green and "

@@ -1,4 +1,4 @@
-import test_tabs { BrowserTab, css, open_blank_tab, open_tab, role }
+import test_tabs { BrowserTab, css, open_blank_tab, open_tab, role, wait }
 import ./sound/speaker { Speaker }
 import ./visitor {
   SilentSpeaker, book, drag_and_hold, finding, gate_count, gates, hint, pick, stored_records,
@@ -15,6 +15,10 @@ fn open_with_mirror(address: Str) -> BrowserTab {
 
 fn columns(tab: BrowserTab) -> Text {
   List.filled_by(tab.count(css(".stage:not(.first, .spare)")), at => gates(tab, at + 1)).join(", ")
+}
+
+fn names_no_twin(tab: BrowserTab) -> Bool {
+  hint(tab).starts_with("Pick two pegs") and tab.count(css(".hint.refused")) == 0
 }
 
 fn drag(tab: BrowserTab, from: Str, to: Str) {
@@ -66,10 +70,12 @@ test "a gate that would sort by itself sets the record only with its twin" {
   tab = open_with_mirror("/")
   pick(tab, ["F7", "G7"])
   expect gates(tab, 7) == "BC FG" and gates(tab, 7, kind: ".idle") == "BC"
+  expect hint(tab) == "Also placed its twin, BC, in column 7."
   expect book(tab, 8) == "20/7 20/7, 0 of 22"
   tab.click("Mirror")
   pick(tab, ["B7"])
   expect gates(tab, 7) == "FG" and book(tab, 8) == "19/7* 19/7, 1 of 22"
+  expect names_no_twin(tab)
 }
 
 test "removing a spare gate sets no record if its twin was needed" {
@@ -82,7 +88,9 @@ test "a twin that's already there isn't placed again, but is removed" {
   tab = open_with_mirror("/")
   pick(tab, ["F6", "G6"])
   expect tally(tab) == "19/6 against 19/6" and book(tab, 8) == "19/6* 19/6*, 2 of 22"
+  expect names_no_twin(tab)
   pick(tab, [each("F6", "G6")])
+  expect hint(tab) == "Also removed its twin, BC, from column 6."
   expect gates(tab, 6) == "DE" and tally(tab) == "17/6 against 19/6"
   expect finding(tab).contains(": 24 of the 256 tunes")
   expect book(tab, 8) == "19/6* 19/6*, 2 of 22" and stored_songs(tab).size == 1
@@ -95,8 +103,9 @@ test "dragging places twins too, and Mirror outlasts a change of song but not a 
   set_time_limit(120s)
   tab = open_with_mirror("/#edcba")
   drag(tab, "A1", "B1")
+  expect hint(tab) == "Also placed its twin, DE, in column 1."
   drag(tab, "B2", "D2")
-  expect columns(tab) == "AB DE, BD"
+  expect columns(tab) == "AB DE, BD" and names_no_twin(tab)
   tab.click("Records")
   tab.click("Start 12 pieces")
   expect tab.is_checked("Mirror")
@@ -110,7 +119,7 @@ test "the switch changes no song, and a twin in another column stays" {
   tab = open_with_mirror("/#fedcba.abcd.ef")
   expect columns(tab) == "AB CD, EF" and tab.stored_keys(:local) == []
   pick(tab, ["A1"])
-  expect columns(tab) == "CD, EF" and hint(tab).starts_with("Pick two pegs")
+  expect columns(tab) == "CD, EF" and names_no_twin(tab)
   tab.click("Mirror")
   tab.click("Undo")
   expect columns(tab) == "AB CD, EF" and not tab.is_checked("Mirror")
@@ -132,13 +141,30 @@ test "a moved gate gets no twin, even where one has room" {
   expect columns(tab) == "AC"
 }
 
-test "a gate whose twin has no room is placed alone" {
+test "a gate whose twin has no room is placed alone, and the hint says why" {
   tab = open_with_mirror("/#edcba.bd")
   pick(tab, ["A2", "C2"])
   expect columns(tab) == "BD, AC"
+  expect hint(tab) == "Placed without its twin, CE, since lane C already has a gate in column 2."
   tab.visit("/#fedcba.ce")
+  expect names_no_twin(tab)
   pick(tab, ["A1", "B1"])
-  expect columns(tab) == "AB CE"
+  expect columns(tab) == "AB CE" and tab.count(css(".hint.refused")) == 1
+  expect hint(tab) == "Placed without its twin, EF, since lane E already has a gate in column 1."
+}
+
+test "the hint names a twin until the song changes or a peg is pressed, and then not again" {
+  tab = open_with_mirror("/#dcba")
+  pick(tab, ["A1", "B1"])
+  wait(10s)
+  expect hint(tab) == "Also placed its twin, CD, in column 1."
+  match each(1, 2, 3) {
+    1 => pick(tab, ["A2", "A2"])
+    2 => tab.click("More pieces")
+    else => for button in ["Undo", "Redo"] { tab.click(button) }
+  }
+
+  expect names_no_twin(tab)
 }
 
 test "a gate that's refused brings no twin, and can still be finished" {

@@ -1,8 +1,9 @@
 // Placing and removing gates. Each column has a peg on every lane, and a gate joins two of them.
-import ./drawing { lane_name }
+import ./drawing { gate_name, lane_name }
 import ./player
 import ./rules/advice { Placement }
-import ./rules/column { Gate, Lane, gate_between }
+import ./rules/column { Lane, gate_between }
+import ./rules/layout { Layout }
 import ./rules/mirror { Twin }
 import ./rules/song { Song }
 import ./studio
@@ -29,7 +30,14 @@ data Suggestion { placement: Placement, song: Song }
 var suggestion: Suggestion? = none
 
 pub live suggested = if @suggestion?.song == studio.song { @suggestion?.placement } else { none }
+
+// What Mirror has just done about a twin, and the song that this left.
+data Mirrored { twin: Twin, column: Int, song: Song }
+
+var mirrored: Mirrored? = none
+
 pub live hint = describe_next_step()
+pub live is_warning = @refusal is not none or @mirrored?.twin is some(:blocked(_, _))
 
 fn describe_next_step() -> Text {
   if @refusal is some(refusal) { return refusal }
@@ -38,6 +46,7 @@ fn describe_next_step() -> Text {
     return "Now pick another peg in column {peg.column + 1}, to join it to lane {lane_name(peg.lane)}."
   }
 
+  if @mirrored is some(last) and describe_twin(last) is some(news) { return news }
   if @suggested is some(added) {
     (low, high) = (lane_name(added.gate.low), lane_name(added.gate.high))
     return "Added a gate between lanes {low} and {high}, in column {added.column + 1}."
@@ -47,11 +56,22 @@ fn describe_next_step() -> Text {
     + "Pick a gate’s end to remove it."
 }
 
+fn describe_twin(last: Mirrored) -> Text? {
+  place = "column {last.column + 1}"
+  match last.twin {
+    :untouched => none
+    :placed(twin) => "Also placed its twin, {gate_name(twin)}, in {place}."
+    :removed(twin) => "Also removed its twin, {gate_name(twin)}, from {place}."
+    :blocked(twin, taken) => "Placed without its twin, {gate_name(twin)}, since lane {lane_name(taken)} already has a gate in {place}."
+  }
+}
+
 // A half-placed gate makes no sense on a board that has since changed.
 task forget_on_change {
   restart on studio.song
 
   cancel()
+  if @mirrored?.song != studio.song { @mirrored = none }
 }
 
 pub fn set_mirroring(is_on: Bool) { @is_mirroring = is_on }
@@ -65,6 +85,7 @@ pub fn cancel() {
 pub fn press(peg: Peg) {
   @refusal = none
   @suggestion = none
+  @mirrored = none
   match @picked {
     some(first) if first == peg => @picked = none
     some(first) if first.column == peg.column => join(first, peg.lane)
@@ -77,6 +98,7 @@ pub fn is_taken(peg: Peg) -> Bool { studio.layout.gate_at(peg.column, peg.lane) 
 // Dragging from a free peg starts a new gate, and dragging a gate's end moves that end.
 pub fn begin_stretch(peg: Peg) {
   cancel()
+  @mirrored = none
   gate = studio.layout.gate_at(peg.column, peg.lane)
   lane = gate?.other_end(peg.lane) else peg.lane
   @stretch = Stretch { anchor: Peg { ..peg, lane }, loose_end: peg.lane }
@@ -97,15 +119,15 @@ fn join(anchor: Peg, lane: Lane) {
   if studio.layout.gate_at(anchor.column, lane) == gate { return }
 
   var layout = copy studio.layout
-  is_placed = if @is_mirroring and not is_taken(anchor) {
-    mirror.place(edit layout, anchor.column, gate) is not none
+  placed: Twin? = if @is_mirroring and not is_taken(anchor) {
+    mirror.place(edit layout, anchor.column, gate)
   } else {
     layout.remove_gate(anchor.column, anchor.lane)
-    layout.place(anchor.column, gate)
+    if layout.place(anchor.column, gate) { :untouched } else { none }
   }
 
-  if is_placed {
-    studio.edit_layout(layout)
+  if placed is some(twin) {
+    finish_edit(layout, anchor.column, twin)
     player.ring(:click(gate.low))
   } else {
     @refusal = "Lane {lane_name(lane)} already has a gate in this column, and may only use one."
@@ -128,11 +150,18 @@ pub fn add_suggested_gate() {
 
 fn remove_gate(peg: Peg) {
   var layout = copy studio.layout
-  if @is_mirroring {
-    _ = mirror.remove(edit layout, peg.column, peg.lane)
+  twin: Twin = if @is_mirroring {
+    mirror.remove(edit layout, peg.column, peg.lane)
   } else {
     layout.remove_gate(peg.column, peg.lane)
+    :untouched
   }
 
+  finish_edit(layout, peg.column, twin)
+}
+
+// A gate and its twin reach the song together, so there's one step of Undo and one try at a record.
+fn finish_edit(layout: Layout, column: Int, twin: Twin) {
   studio.edit_layout(layout)
+  @mirrored = Mirrored { twin, column, song: studio.song }
 }
