@@ -4,7 +4,7 @@ import random
 import test_tabs { BrowserTab, css, open_tab, wait }
 import ./sound/speaker { Speaker }
 import ./visitor {
-  SilentSpeaker, bar, book_row, finding, gates, outcome, pick, stored_records, tally,
+  SilentSpeaker, bar, book_row, finding, gates, hint, outcome, pick, stored_records, tally,
 }
 
 with test_tabs, Speaker = SilentSpeaker {}
@@ -46,6 +46,12 @@ fn Model.resize(edit self, tune: [Int]) {
   @tune = tune
   @columns.retain(column => column.is_empty() or column.any(gate => lanes_of(gate).1 < tune.size))
   for edit column in @columns { column.retain(gate => lanes_of(gate).1 < tune.size) }
+}
+
+fn Model.twin_of(self, gate: Str) -> Text {
+  upside_down = lane_names[..@tune.size].bytes.reversed()
+  (low, high) = lanes_of(gate)
+  "{Char(upside_down[high])}{Char(upside_down[low])}"
 }
 
 fn Model.packed(self) -> Model {
@@ -153,13 +159,20 @@ type Step =
   | redo
   | ask_the_sea
   | listen
+  | switch_mirror
 
 // Takes a step that may change the song, on the page and in the model.
-fn change(tab: BrowserTab, edit model: Model, step: Step) {
+fn change(tab: BrowserTab, edit model: Model, step: Step, is_mirroring: Bool) {
   size = model.tune.size
   match step {
-    :join(column, a, b) =>
-      join(tab, edit model, column % (model.columns.size + 1), a % size, b % size)
+    :join(column, a, b) => join(
+      tab,
+      edit model,
+      column % (model.columns.size + 1),
+      a % size,
+      b % size,
+      is_mirroring: is_mirroring,
+    )
     :remove_column(at) if at < model.columns.size => {
       tab.click("Options for column {at + 1}")
       tab.click("Remove this column")
@@ -201,12 +214,16 @@ fn change(tab: BrowserTab, edit model: Model, step: Step) {
 }
 
 // Removes the gate on the first lane, or else joins it to the second if that's free.
-fn join(tab: BrowserTab, edit model: Model, at: Int, a: Int, b: Int) {
+fn join(tab: BrowserTab, edit model: Model, at: Int, a: Int, b: Int, is_mirroring: Bool = false) {
   (first, second) = (lane_names[a..a + 1], lane_names[b..b + 1])
   column = copy (model.columns.get(at) else [])
-  if column.any(gate => gate.contains(first)) {
+  if column.first_where(gate => gate.contains(first)) is some(removed) {
+    twin = model.twin_of(removed)
+    twin_goes = is_mirroring and twin != removed and column.has(twin)
     pick(tab, ["{first}{at + 1}"])
-    model.columns[at].retain(gate => not gate.contains(first))
+    model.columns[at].retain(gate => gate != removed and not (twin_goes and gate == twin))
+    expect hint(tab)
+      .starts_with(if twin_goes { "Also removed its twin, {twin}," } else { "Pick two" })
     return
   }
 
@@ -214,7 +231,18 @@ fn join(tab: BrowserTab, edit model: Model, at: Int, a: Int, b: Int) {
   tab.press("escape")
   if a == b or column.any(gate => gate.contains(second)) { return }
   if at == model.columns.size { model.columns.push([]) }
-  model.columns[at].push(if a < b { first + second } else { second + first })
+  placed = if a < b { first + second } else { second + first }
+  model.columns[at].push(placed)
+
+  twin = model.twin_of(placed)
+  if not is_mirroring or model.columns[at].has(twin) {
+    expect hint(tab).starts_with("Pick two")
+  } else if model.columns[at].any(gate => gate.has(twin[0]) or gate.has(twin[1])) {
+    expect hint(tab).starts_with("Placed without its twin, {twin},")
+  } else {
+    model.columns[at].push(twin)
+    expect hint(tab).starts_with("Also placed its twin, {twin},")
+  }
 }
 
 // The sea's tune is already playing when the first step is taken.
@@ -223,17 +251,21 @@ fn follow(steps: [Step]) {
   tab.store(:local, "song", `"cdab.abcd"`)
   tab.reload()
   var model = Link.early.model(), past = List<Model>(), future = List<Model>()
-  var entries = List<Model>()
+  var entries = List<Model>(), is_mirroring = false
   ask_the_sea(tab, model)
   for step in steps {
     (before, challenge) = (copy model, sea_tune(tab))
     match step {
       :ask_the_sea => ask_the_sea(tab, model)
       :listen => wait(700ms)
+      :switch_mirror => {
+        tab.click("Mirror")
+        is_mirroring = not is_mirroring
+      }
       :undo => retrace(tab, "Undo", edit model, edit past, edit future)
       :redo => retrace(tab, "Redo", edit model, edit future, edit past)
       else => {
-        change(tab, edit model, step)
+        change(tab, edit model, step, is_mirroring)
         if model != before { (past, future) = (past + [before], []) }
       }
     }
@@ -242,6 +274,7 @@ fn follow(steps: [Step]) {
     if is_edit and model != before and model.defeats().is_empty() { entries.push(model) }
     expect_stored_records(tab, entries)
     expect_board(tab, model)
+    expect tab.is_checked("Mirror") == is_mirroring
     if step is not :ask_the_sea and challenge is some(tune) {
       stays = step != :adopt and model.tune == before.tune and model.is_defeated_by(tune)
       expect sea_tune(tab) == if stays { challenge } else { none }
@@ -313,6 +346,25 @@ test "Pack and the records agree with a plain model, after any changes" {
   set_time_limit(120s)
   var dice = random.new(each(0..6)), steps: List<Step> = [:open(:crossed), :pack, :open(:whole)]
   for _ in 0..40 { steps.push(step_near_records(edit dice)) }
+  follow(steps)
+}
+
+// These crowd the first columns, so that a twin is often there already or has no room.
+fn step_with_mirror(edit dice: random.Rng) -> Step {
+  match dice.below(10) {
+    0 => :switch_mirror
+    1..=5 => :join(dice.below(3), dice.below(6), dice.below(6))
+    6 => step_near_records(edit dice)
+    else => random_step(edit dice)
+  }
+}
+
+test "Mirror agrees with a plain model, on odd and even numbers of lanes" {
+  set_time_limit(120s)
+  seed = each(0..6)
+  var dice = random.new(seed), steps: List<Step> = [:switch_mirror]
+  for _ in 0..seed % 3 { steps.push(:more_pieces) }
+  for _ in 0..40 { steps.push(step_with_mirror(edit dice)) }
   follow(steps)
 }
 
