@@ -20,7 +20,9 @@ h2 { margin: 0; font: italic 500 1.6rem / 1.2 var(--font-heading) }
 .reached { background: #d5eedd }
 .reached:hover { background: #bde3ca }
 
-.actions { display: grid; grid-template-columns: auto 4rem; place-items: center }
+.actions { display: grid; grid-template-columns: auto 4rem; align-items: center; gap: 0.4rem; padding-right: 0.25rem }
+.actions button { border: 1px solid var(--rope); background: #fffdf7 }
+.actions button:hover { background: var(--sand) }
 
 @media (max-width: 40rem) {
   .book { padding-inline: 0.9rem }

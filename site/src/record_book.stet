@@ -103,7 +103,7 @@ view Sizes() {
     data_table.column("size", "Size", sortable: false, has_data: false),
     data_table.column("gates", "Fewest gates", sortable: false, has_data: false),
     data_table.column("columns", "Fewest columns", sortable: false, has_data: false),
-    data_table.actions_column("Actions", width: 130),
+    data_table.actions_column("Actions", width: 150),
   ]
   live table = data_table.table(rows, row => "{row.lanes}", @columns)
 
@@ -150,7 +150,7 @@ view RecordButton(record: Record, measure: Measure) {
 view Actions(lanes: LaneCount) {
   <div class="actions">
     <button
-      class="ghost small"
+      class="small"
       id="start-{lanes}"
       aria-label="Start {lanes} pieces"
       on.click={take_up(Song.falling(lanes))}
@@ -159,7 +159,7 @@ view Actions(lanes: LaneCount) {
     </button>
     if @pairs.get(lanes) is some(pair) and not pair.is_empty() {
       <button
-        class="ghost small"
+        class="small"
         aria-label="Forget your records for {lanes} pieces"
         on.click={ask_to_forget(lanes, pair)}
       >

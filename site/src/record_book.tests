@@ -180,6 +180,9 @@ test "the book fits a laptop, and one Escape closes it" {
   wait(1s)
   last_row = tab.bounding_box(css("#start-12"))
   expect last_row.y + last_row.height <= 768.0 and not tab.overflows_horizontally(css(".sizes"))
+  (sizes, forget) =
+    (tab.bounding_box(css(".sizes")), tab.bounding_box("Forget your records for 2 pieces"))
+  expect forget.x + forget.width <= sizes.x + sizes.width
   tab.press("escape")
   expect not tab.is_visible("Your records") and tab.is_focused("Records")
 }
