@@ -34,6 +34,7 @@ live goals_reached = @pairs.values().sum(pair => pair.goals_reached())
 fn open_book() {
   read_pairs()
   @is_open = true
+  Window.scroll_to("size-{studio.lanes}")
 }
 
 // The song comes with a tune of its own, so the sea's makes way.
@@ -112,7 +113,7 @@ view Sizes() {
       if Measure.from_name(field) is some(measure) {
         <Standing lanes={row.lanes} measure={measure}/>
       } else if field == "size" {
-        <span class="pieces">"{row.lanes} pieces"</span>
+        <span class="pieces" id="size-{row.lanes}">"{row.lanes} pieces"</span>
       } else {
         <Actions lanes={row.lanes}/>
       }

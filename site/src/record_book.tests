@@ -203,3 +203,47 @@ test "the book fits a phone, and a finger can reach its last record" {
   tab.tap("Open your record for fewest columns with 12 pieces: 67 gates in 22 columns")
   expect tally(tab) == "67/22 against 39/8"
 }
+
+// Whether all of a size shows, clear of the headings and of any notice.
+fn is_in_view(tab: BrowserTab, lanes: Int) -> Bool {
+  (book, window) = (tab.bounding_box(css(".book")), tab.bounding_box(css(".sizes")))
+  covers = tab.bounding_boxes(css(".book > header, .sizes th, .toast"))
+  ["#start-{lanes}", "#record-{lanes}-gates", "#record-{lanes}-columns"].all(part => {
+    box = tab.bounding_box(css(part))
+    window.y <= box.y
+      and box.y + box.height <= min(window.y + window.height, book.y + book.height)
+      and not covers.any(cover => cover.overlaps(box))
+  })
+}
+
+test "on a phone, the book opens at the record that's just been set, with its heading in view" {
+  set_time_limit(120s)
+  tab = open_tab("/")
+  tab.resize(390, 800)
+  tab.click("Mirror")
+  pick(tab, ["F6", "G6"])
+  tab.click("Records")
+  expect book_row(tab, 8) == "19/6* 19/6*" and is_in_view(tab, 8) and not is_in_view(tab, 2)
+  expect tab.is_focused("Close the book") and tab.bounding_box("Close the book").y >= 0.0
+}
+
+test "the book opens at the first size or the last, however a phone is held" {
+  set_time_limit(120s)
+  tab = open_blank_tab()
+  tab.add_touch_screen()
+  tab.visit("/#lkjihgfedcba")
+  tab.resize(360, 740)
+  choose_layout(tab, "Worn smooth")
+  pick(tab, ["A10", "B10"])
+  tab.tap("Records")
+  expect tab.is_visible(css(".toast")) and is_in_view(tab, 12)
+  wait(10s)
+  for (width, height) in [(360, 740), (740, 360)] {
+    tab.resize(width, height)
+    for lanes in [2, 7, 12] {
+      tab.press_in("Start {lanes} pieces", "enter")
+      tab.press_in("Records", "enter")
+      expect is_in_view(tab, lanes)
+    }
+  }
+}
