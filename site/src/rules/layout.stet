@@ -35,7 +35,7 @@ pub fn Layout.gate_at(self, column: Int, lane: Int) -> Gate? {
 }
 
 // The claims on editing speak of the gates in each column. There are none past the last.
-spec fn gates_in(layout: Layout, at: Int) -> [Gate] {
+pub spec fn gates_in(layout: Layout, at: Int) -> [Gate] {
   if 0 <= at < layout.columns.size { layout.columns[at].gates } else { [] }
 }
 
