@@ -28,6 +28,8 @@ middle lane could take no gate while Mirror is on.
 - **Arrange the tune** by dragging the first stack, or shuffle it. There can be 2 to 12 pieces.
 - **Place a gate** by picking two pegs in one column, or by dragging between them. Pick a gate's end
   to remove it, or drag the end to move it. A column's number opens its menu. There can be 24 columns.
+- **Mirror** is a switch for layouts that look the same upside down. While it's on, each gate that
+  you place or remove takes its twin in the other half with it, and the hint line names the twin.
 - **Read the verdict.** The page tries every tune of green and white after each change to the gates.
   If your tune came out sorted but another wouldn't, the sea goes on to play that one, unless Repeat
   is on. You can also ask for one at any time, and take it up in full color.
@@ -143,7 +145,8 @@ These are **proved**, for every layout and tune. Most are in site/src/rules.
 | Your own tune always has one of each piece. Changing their number keeps the order of those that stay, and can't panic. | `Song`, `Song.with_lanes` |
 | No lane uses two gates in one column. | `Column` |
 | A gate leaves its deeper piece in its lower lane, and a lane with no gate keeps its piece. | `Column.next_bar` |
-| A gate is refused just when one of its lanes is taken, or the board has no such place. Placing or removing one changes nothing else. | `Layout.place`, `append`, `remove_gate` |
+| A gate is refused just when one of its lanes is taken, or the board has no such place. Placing or removing one alone changes nothing else. | `Layout.place`, `append`, `remove_gate` |
+| With Mirror, a gate is refused just when it would be without. Once it's placed, its twin is there too, unless a different gate has one of the twin's lanes. Once it's removed, neither is there. No other gate changes, the twin and lane that are reported are the right ones, and neither rule can panic. | `mirror.place`, `mirror.remove` |
 | Inserting or removing a column leaves the others as they were. Removing lanes takes only their gates, and any column that this empties. | `Layout.insert_column`, `remove_column`, `with_lanes` |
 | The verdict tries all 2ⁿ two-color tunes, and lists exactly those that come out unsorted. | `judge` |
 | It says that a layout sorts everything just when it does, in any colors. This is the zero-one principle. | `judge`, two_color.stet |
@@ -175,6 +178,9 @@ The rest is **only tested**:
 - That the controls, undo, redo and links make the right change. board_model.tests takes random
   steps on up to six lanes while the song plays, and compares the page with a plain model after each.
   One fixed case does the same on twelve. Dragging has examples of its own.
+- That the switch decides which rule is used, that a gate and its twin are one step of Undo and one
+  try at a record, and that the hint names the twin. board_model.tests follows Mirror too, and
+  mirroring.tests has the examples.
 - That the page changes or deletes the right song, and opens those that older versions saved.
   saving_model.tests has two tabs take turns at changes, links, a layout, deleting, undo, redo and
   reloads, often among identical songs. It also checks that one tab's address leads to its song,
@@ -182,8 +188,9 @@ The rest is **only tested**:
 - That just your edits set records, that nothing but forgetting removes one, and that the book shows
   each with its counts, star and total. board_model.tests follows the records too. records.tests,
   record_book.tests and forgetting.tests add two tabs, full storage and damaged records.
-- That twelve pieces fit 1366 by 768, that the book fits a phone, that the board's edges are marked,
-  and that gates stand clear of free pegs. These are measured in Chromium.
+- That twelve pieces fit 1366 by 768, that the toolbar and the book fit a phone, that the book opens
+  at the board's size, that the board's edges are marked, and that gates stand clear of free pegs.
+  These are measured in Chromium.
 - That the sea doesn't answer while a piece is held. holding.tests tries a key, a mouse and a finger.
 - That the player takes each beat in turn and in time, answers a lucky tune, and stops when the sea's
   tune is mended.
