@@ -137,7 +137,11 @@ The sea and the suggestions:
 
 ## What's proved and what's tested
 
-These are **proved**, for every layout and tune. Most are in site/src/rules.
+These rules are **proved**, for every layout and tune. Most are in site/src/rules.
+
+The proofs cover what each rule works out. That a control uses the right rule, that the answer is
+drawn or heard, and that **the browser really keeps a song or a record** are only tested. A panic,
+which stops the change that you were making, is ruled out only where the table says so.
 
 | Rule | Where |
 |-|-|
@@ -145,27 +149,29 @@ These are **proved**, for every layout and tune. Most are in site/src/rules.
 | Your own tune always has one of each piece. Changing their number keeps the order of those that stay, and can't panic. | `Song`, `Song.with_lanes` |
 | No lane uses two gates in one column. | `Column` |
 | A gate leaves its deeper piece in its lower lane, and a lane with no gate keeps its piece. | `Column.next_bar` |
-| A gate is refused just when one of its lanes is taken, or the board has no such place. Placing or removing one alone changes nothing else. | `Layout.place`, `append`, `remove_gate` |
-| With Mirror, a gate is refused just when it would be without. Once it's placed, its twin is there too, unless a different gate has one of the twin's lanes. Once it's removed, neither is there. No other gate changes, the twin and lane that are reported are the right ones, and neither rule can panic. | `mirror.place`, `mirror.remove` |
+| A gate is refused just when one of its lanes is taken, or the board has no such place. With Mirror off, placing or removing one changes no other gate. | `Layout.place`, `append`, `remove_gate` |
+| Mirror makes no difference to which gates are refused. Placing a gate also places its twin, if that has room, and removing a gate also removes its twin. No other gate changes, the hint is given the right twin and lane, and neither step can panic. | `mirror.place`, `mirror.remove` |
 | Inserting or removing a column leaves the others as they were. Removing lanes takes only their gates, and any column that this empties. | `Layout.insert_column`, `remove_column`, `with_lanes` |
-| The verdict tries all 2ⁿ two-color tunes, and lists exactly those that come out unsorted. | `judge` |
-| It says that a layout sorts everything just when it does, in any colors. This is the zero-one principle. | `judge`, two_color.stet |
-| If it lists any tunes, the sea has a tune to play, and the board accepts it. | `challenge.next`, `Showing.set_challenge` |
-| The sea's tune always defeats the layout that's on the board with it, whatever changed the song and whenever. It outlasts a change just when it still does, and your own tune is the same. | `Showing`, `Showing.set_song` |
-| In full color, that tune has one of each piece, with the paler ones where it had white, and still comes out unsorted. Recoloring it can't panic. | `in_full_color`, `Showing.adopted` |
-| The gates to be dashed are exactly those that no two-color tune makes swap, and then no other tune does either. | `idle_gates`, bit_bars.stet |
-| A suggested gate has a free place to go. | `suggest` |
-| Packing never changes the last bar of any tune. It keeps the number of gates, adds no column, leaves none empty, and can't panic. That each gate lands where the rule says is only tested. | `pack` |
-| A song can be a record just when its layout sorts every tune, even if it's read from storage. | `Record`, `Record.of` |
-| One record beats another just when it has fewer of its own count, or as many and fewer of the other. Any record beats none. | `Record.beats` |
+| The verdict tries every tune of green and white, and lists exactly those that come out unsorted. | `judge` |
+| The verdict says that a layout sorts every tune just when it does, in any colors. This is the zero-one principle. | `judge`, two_color.stet |
+| Whenever a layout can be defeated, the sea has a tune to play on it. | `challenge.next`, `Showing.set_challenge` |
+| The sea's tune always defeats the layout that's on the board with it. After a change to the song, it stays just when it still defeats the layout and your own tune is the same. | `Showing`, `Showing.set_song` |
+| In full color, the sea's tune has one of each piece, with the paler ones where it had white, and still comes out unsorted. Recoloring it can't panic. | `in_full_color`, `Showing.adopted` |
+| A gate is dashed just when no tune of green and white makes it swap, and then no other tune does either. | `idle_gates`, bit_bars.stet |
+| A suggested gate has a free place to go. That one is found, and that it helps, are only tested. | `suggest` |
+| Packing never changes the last bar of any tune. It keeps the number of gates, adds no column, leaves none empty, and can't panic. That each gate goes as far left as it can is only tested. | `pack` |
+| Every record sorts every tune, even one that's read from storage, and any layout that sorts can be a record. That a good record is read back, and not taken for a damaged one, is only tested. | `Record`, `Record.of` |
+| For fewest gates, a layout beats the record just when it has fewer gates, or as many in fewer columns. Fewest columns goes the other way round. If there's no record yet, any layout that sorts wins. | `Record.beats` |
 | On each beat, a piece that moved chimes, one that stayed is the refrain, and a swap clicks once. The last bar resolves if it's sorted, and clashes if it isn't. | `score.sounds_at`, `Column.next_bar` |
-| The speaker never hands the synthesizer anything but the sounds that it was given. That it hands them over at all is only tested. This relies on Stet's experimental model of a page. | `play_aloud` |
-| Saving a change puts the result first, in place of the one saved song that it's told of, if that's still there. Deleting takes just the one. Every other stays, in order, even if it's identical. Telling them the right song, and storing the list, are only tested. | `Collection.save`, `remove` |
-| When an edit is entered for the records, it's stored only where it beats what has just been looked up. That it's stored then, and that looking up and storing use the right key, are only tested. This relies on the same model. | `records.enter` |
-| The page calls its code for deleting a song, or for forgetting records, only after a question has been answered yes. That the question names the right ones is only tested. This relies on the same model. | app.stet |
+| Saving a change puts that song first in the list, in place of its old self. Deleting takes out just one song. Every other stays, in order, even if it's identical. That the page picks the right song to replace or delete is only tested. | `Collection.save`, `remove` |
 
-The proofs stop at those values. They don't say that a control calls the right rule, or that the
-answer is drawn or heard. And they rule out a panic only where the table says so.
+Three more are proved of the page itself, and so rely on Stet's experimental model of a page:
+
+| Rule | Where |
+|-|-|
+| A new record is stored only if it beats the one that the page has just read. That it's read from and stored in the right place is only tested. | `records.enter` |
+| Delete and Forget act only after you've answered yes to a question. That the question names the right song or records, and that nothing else removes any, are only tested. | app.stet |
+| Whatever the speaker sends to the synthesizer is what it was asked to play. That it sends anything is only tested. | `play_aloud` |
 
 Two rules are **checked at run time**, and would stop just that one change: that a shuffled, dragged
 or falling tune has one of each piece, and that a new layout has as many lanes as the tune. Many
