@@ -56,3 +56,71 @@ is small: a peg is covered for about 0.1 s in each playing, or 0.25 s at the slo
   still picked. Should it wait?
 - **A twin with no room** is still README.md's open question. On `#edcba` with Mirror on, AC goes in
   alone and the hint says why. On a phone with 12 pieces, that hint is below the screen's edge.
+
+## 2027-01-09, second review, at 052e4fe
+
+I drove the built page in Chromium, looking where the review above didn't. The code is the same, so
+its two bugs are still open. I didn't repeat them, or its random steps.
+
+- Two fingers at once; double clicks and double taps in the menus and the book; held keys; Caps Lock
+  and a Russian keyboard; and the right and middle buttons.
+- Shuffling, undoing, resizing and opening a link while a piece is held by key, click or drag.
+  Editing or opening a song while the last chord rings. A frozen tab whose song another changes.
+- High contrast, dark mode and a screen 320 wide. Plain http, a subfolder, and a link with a query.
+- About 100 red grains, at six sizes on three screens. Each brought up the grain that was pressed.
+  Suggestions sort 12 pieces from no gates in 44 presses, and took at most 0.35 s on crowded boards.
+- The saved sound of 12 pieces in all four scales, muted, and with the song changed while it saved.
+  All 480 notes measured right. In five minutes of Repeat at the fastest tempo, no tone was late and
+  memory stayed level.
+
+I saw no song or record lost, and no panic. I didn't listen to anything, or try another browser, a
+real touch screen or a screen reader. Touch and high contrast were Chromium's emulations.
+
+### Bugs
+
+**1. A second finger on the board makes a drag change the wrong gate.** On a touch screen of 1024 by
+768, on the first song:
+
+1. Rest a finger on A in column 4 for half a second, and drag it up to G.
+2. Keeping it there, rest a second finger on D in column 6 for half a second, and don't move it.
+3. Move the first finger 2 pixels, still on G, and lift both.
+
+Column 4 should gain AG, as it does without the second finger, or else nothing should change. Column
+6 should stay BC DE, since nothing there was dragged. Instead column 4 gains nothing, and **column 6
+becomes BC EG**. That's saved, and the hint doesn't mention it. Undo takes it back.
+
+Two drags at once mix in the same way, on a phone too. On `#hgfedcba..`, drag H to F in column 2 and
+A to C in column 1, with the finger on H landing second and the one on A moving last. The only gate
+placed is CH in column 2, which neither finger drew.
+
+**2. In high contrast, no gate has its line.** Open the first song with `forced-colors: active`, as
+Windows' contrast themes set it, light or dark. Each gate should join its two lanes, since that's
+how a layout is read. Only the rings at its ends show. Column 3 is eight like rings, one above
+another, and FH in column 1 is two rings with nothing between them. The glass is bare numbers too,
+and the legend's marks for "moved" and "refrain" are the same.
+
+**3. An edit during the last chord makes the sea answer a tune that came out unsorted.** Open
+`#bac.`, with its dot, and press Play. The tune ends unsorted, and clashes after about 1.5 s. Within
+the next second, place AB in column 1.
+
+The song should just end, as it does without the edit. README.md says that the sea plays "after your
+tune has played through and come out sorted", and that "an edit plays no defeat". Instead the sea
+takes the board and plays 1 3 1, straight after the clash. Going to `#acb.bc` at that moment does the
+same, so the sea answers a song of which no note was played. This is small, and nothing is lost.
+
+### For the owner to decide
+
+- **"Try it in full color" saves over your own tune.** Shuffle the first song, press D, and then
+  that button. The saved song now has the sea's tune, 6 8 5 7 4 3 2 1, and "Back to my tune" is gone.
+  Undo brings yours back, but not after a reload. Should something called "Try" open a new song?
+- **Fewer pieces and then More loses gates without a word.** Finish the first song with FG in column
+  6, and press each once. The saved song has 15 of its 19 gates, and only Undo restores them.
+  README.md allows this. Should the page say how many gates went?
+- **A reload can show another tab's song.** Place AB on `#dcba` in one tab, and then on `#cba` in
+  another. Reload the first, and it shows 3 2 1. Its own song is still under Layouts. This follows
+  README.md's rule for an address with no link, but the user never took the link away.
+- **Two different saved songs can look the same.** `dcba.ab.ac` and `dcba.ad.bc` are both "Your song
+  4 3 2 1, Saved with 2 gates in 2 columns". Only their order tells which bin is which, and every
+  song that's started from the book at one size has the same tune.
+- **On a phone, dragging between pegs scrolls the page,** unless the finger rests first. The hint and
+  README.md both say just to drag. Should they mention the rest?
