@@ -12,14 +12,6 @@ It's written in Stet. Stet's pages are experimental, and this one has only been 
     stet prove             # proves the claims
     stet release           # writes the site to site/dist
 
-## A question for the owner
-
-**What should Mirror do when a twin has no room?** One of its lanes may have another gate in that
-column. With an odd number of pieces, a gate on the middle lane even shares that lane with its own
-twin. No lane may use two gates, and no other gate may change, so today your gate is placed alone,
-and the hint says which lane stopped its twin. The other choice is to refuse both, and then the
-middle lane could take no gate while Mirror is on.
-
 ## How to use it
 
 - **Play.** Each stack of glass is a bar, played from lane A upward. Deep green is lowest and white
@@ -92,6 +84,8 @@ Mirror:
 - While Mirror is on, placing a gate also places its twin, unless that's already there or has no
   room. Removing a gate also removes its twin, if that's there. The two are one change to the song,
   and only the finished result can set a record.
+- A twin has no room if one of its lanes has another gate in that column, as it does when your own
+  gate is on the middle lane. Then your gate goes in alone, and the hint says which lane was taken.
 - The hint names a twin that was placed, was removed or had no room, until the song changes again or
   a peg is pressed or dragged.
 - Moving a gate's end, "Add a gate for me", Pack and the column menus take no notice of Mirror.
