@@ -1,6 +1,6 @@
 // Helpers that the page tests share.
 import json { Json }
-import test_tabs { BrowserTab, css }
+import test_tabs { BrowserTab, css, role }
 import ./sound/score { Sound }
 import ./sound/speaker { Speaker }
 import ./sound/voices { Scale }
@@ -105,6 +105,12 @@ pub fn saved_songs(tab: BrowserTab) -> List<Text> {
   tab.press("escape")
   offered
 }
+
+pub fn is_warned(tab: BrowserTab) -> Bool {
+  tab.texts(role(:alert)).any(text => text.contains("be saved on this device"))
+}
+
+pub fn dismiss_warning(tab: BrowserTab) { tab.click(css("[role=alert] button", text: "Dismiss")) }
 
 // The songs that the browser's storage has as one size's records, for gates and then for columns.
 pub fn stored_records(tab: BrowserTab, lanes: Int) -> List<Text> {

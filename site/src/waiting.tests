@@ -1,0 +1,73 @@
+// Songs that have to wait, because the storage was full when they were changed.
+import test_tabs { BrowserTab, open_tab }
+import ./sound/speaker { Speaker }
+import ./visitor {
+  SilentSpeaker, ask_to_delete, choose_layout, dismiss_warning, gates, is_warned, pick, saved_songs,
+  stored_songs,
+}
+
+with test_tabs, Speaker = SilentSpeaker {}
+
+// This leaves dcba.ab stored, dcba.abcd waiting, and the storage full.
+fn fail_to_save() -> BrowserTab {
+  tab = open_tab("/#dcba")
+  pick(tab, ["A1", "B1"])
+  tab.set_storage_full(true)
+  pick(tab, ["C1", "D1"])
+  expect is_warned(tab)
+  dismiss_warning(tab)
+  expect not is_warned(tab)
+  tab
+}
+
+test "a tab whose save failed goes on saving, after another tab has saved a song" {
+  tab = fail_to_save()
+  tab.set_storage_full(false)
+  other = open_tab("/#cba")
+  pick(other, ["A1", "B1"])
+  other.close()
+  pick(tab, ["A2", "C2", "B2", "D2", "B3", "C3"])
+  choose_layout(tab, "Bare sand")
+  tab.reload()
+  expect saved_songs(tab) == [
+    "Your song 4 3 2 1 Saved with 5 gates in 3 columns",
+    "Your song 3 2 1 Saved with 1 gate in 1 column",
+  ]
+}
+
+test "if another tab changes a song that's waiting, both results are kept" {
+  tab = fail_to_save()
+  tab.set_storage_full(false)
+  pick(open_tab("/#dcba.ab"), ["B2", "C2"])
+  pick(tab, ["A2", "C2"])
+  expect stored_songs(tab) == ["dcba.abcd.ac", "dcba.ab.bc"]
+}
+
+test "a song that another tab deletes stays deleted when the waiting one is stored" {
+  other = open_tab("/#cba")
+  pick(other, ["A1", "B1"])
+  other.visit("/#ba")
+  tab = fail_to_save()
+  tab.set_storage_full(false)
+  ask_to_delete(other, 1)
+  other.click("Delete")
+  pick(tab, ["A2", "C2"])
+  expect stored_songs(tab) == ["dcba.abcd.ac"] and saved_songs(tab) == []
+  expect saved_songs(other) == ["Your song 4 3 2 1 Saved with 3 gates in 2 columns"]
+}
+
+test "each failed save warns, and a waiting song is marked until another song's change stores it" {
+  tab = fail_to_save()
+  pick(tab, ["A2", "C2"])
+  expect is_warned(tab)
+  choose_layout(tab, "Ripples")
+  expect saved_songs(tab) == ["Your song 4 3 2 1 Not saved, with 3 gates in 2 columns"]
+  tab.set_storage_full(false)
+  expect gates(tab, 1) == "AB CD"
+  pick(tab, ["A1"])
+  expect not is_warned(tab)
+  expect saved_songs(tab) == ["Your song 4 3 2 1 Saved with 3 gates in 2 columns"]
+  tab.reload()
+  expect saved_songs(tab) == ["Your song 4 3 2 1 Saved with 3 gates in 2 columns"]
+  expect stored_songs(tab).size == 2
+}
