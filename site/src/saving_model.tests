@@ -4,7 +4,8 @@ import random
 import test_tabs { BrowserTab, css, open_tab }
 import ./sound/speaker { Speaker }
 import ./visitor {
-  SilentSpeaker, ask_to_delete, bar, choose_layout, gates, pick, saved_songs, stored_songs,
+  SilentSpeaker, ask_to_delete, bar, choose_layout, dismiss_warning, gates, is_warned, pick,
+  saved_songs, stored_songs,
 }
 
 with test_tabs, Speaker = SilentSpeaker {}
@@ -27,6 +28,7 @@ type Step =
   | undo
   | redo
   | reload
+  | set_full(Bool)
 
 fn column_count(tab: BrowserTab) -> Int { tab.count(css(".stage:not(.first):not(.spare)")) }
 
@@ -62,6 +64,7 @@ fn press(tab: BrowserTab, step: Step) {
     :undo => if tab.is_enabled("Undo") { tab.click("Undo") }
     :redo => if tab.is_enabled("Redo") { tab.click("Redo") }
     :reload => tab.reload()
+    :set_full(is_full) => tab.set_storage_full(is_full)
   }
 }
 
@@ -71,29 +74,91 @@ data Work { number: Int, text: Text }
 // A step of a tab's history either changed a song, or opened another.
 data Move { back_to: Work, is_change: Bool }
 
-data Visit { tab: BrowserTab, work: Work, past: List<Move> = [], future: List<Move> = [] }
+// A song that was once saved as `was` has been changed to `now`, or deleted.
+data Edit { was: Work, now: Work? }
 
-// The saved song that was changed last comes first.
-data Model { saved: List<Work> = [], songs_begun: Int = 0 }
+fn Edit.made_to(self, songs: [Work]) -> List<Work> {
+  others = songs.filter(work => work != @was)
+  if @now is some(work) { [work] + others } else { others }
+}
+
+// `waiting` has the edits that found no room, oldest first.
+data Visit {
+  tab: BrowserTab,
+  work: Work,
+  past: List<Move> = [],
+  future: List<Move> = [],
+  waiting: List<Edit> = [],
+}
+
+// The saved song that was changed last comes first. `is_warning` says whether the latest step
+// should have warned of a failed save.
+data Model {
+  saved: List<Work> = [],
+  songs_begun: Int = 0,
+  is_full: Bool = false,
+  is_warning: Bool = false,
+}
 
 fn Model.begin(edit self, text: Str) -> Work {
   @songs_begun += 1
   Work { number: @songs_begun, text }
 }
 
-fn Model.open(edit self, link: Str) -> Work {
-  if link.is_empty() { return @saved[0] }
-  @saved.first_where(work => work.text == link) else @begin(link)
+// A tab has the saved songs, as its own waiting edits would leave them.
+fn Model.songs(self, waiting: [Edit]) -> List<Work> {
+  var songs = copy @saved
+  for made in waiting { songs = made.made_to(songs) }
+  songs
 }
 
-// A song that isn't saved the way that this tab has it goes on as a new one.
-fn Model.change(edit self, work: Work, text: Str) -> Work {
-  changed = if @saved.has(work) { Work { ..work, text } } else { @begin(text) }
-  @saved = [changed] + @saved.filter(other => other.number != changed.number)
-  changed
+fn Model.open(edit self, link: Str, waiting: [Edit] = []) -> Work {
+  songs = @songs(waiting)
+  if link.is_empty() { return songs[0] }
+  songs.first_where(work => work.text == link) else @begin(link)
 }
 
-fn Model.offered(self, visit: Visit) -> List<Work> { @saved.filter(work => work != visit.work) }
+// Full storage takes only what it already has.
+fn Model.has_room(self, made: Edit) -> Bool { not @is_full or made.made_to(@saved) == @saved }
+
+fn Model.save(edit self, edit waiting: List<Edit>, made: Edit) {
+  if @has_room(made) {
+    @saved = made.made_to(@songs(waiting.filter(earlier => @has_room(earlier))))
+    waiting.retain(earlier => @is_full and not @has_room(earlier))
+  } else {
+    waiting.push(made)
+  }
+
+  @is_warning = not waiting.is_empty()
+}
+
+// A new edit to a waiting song takes the place of its last one.
+fn take_edit(edit waiting: List<Edit>, work: Work) -> Edit? {
+  waiting.remove(try waiting.find_where(earlier => earlier.now == work))
+}
+
+// A song that isn't saved the way that this tab has it goes on as a new one. So does one that has
+// to wait, since another tab may go on with what's saved.
+fn Model.change(edit self, edit waiting: List<Edit>, work: Work, text: Str) -> Work {
+  earlier = take_edit(edit waiting, work)
+  was = earlier?.was else work
+  var now = Work { ..was, text }
+  if not @saved.has(was) or not @has_room(Edit { was, now }) {
+    now = if earlier is none { @begin(text) } else { Work { ..work, text } }
+  }
+
+  @save(edit waiting, Edit { was, now })
+  now
+}
+
+fn Model.delete(edit self, edit waiting: List<Edit>, work: Work) {
+  was = take_edit(edit waiting, work)?.was else work
+  @save(edit waiting, Edit { was, now: none })
+}
+
+fn Model.offered(self, visit: Visit) -> List<Work> {
+  @songs(visit.waiting).filter(work => work != visit.work)
+}
 
 fn Visit.move_to(edit self, work: Work, is_change: Bool) {
   if work == @work { return }
@@ -101,10 +166,16 @@ fn Visit.move_to(edit self, work: Work, is_change: Bool) {
   @future.clear()
 }
 
-fn Model.retrace(edit self, edit work: Work, edit from: List<Move>, edit to: List<Move>) {
+fn Model.retrace(
+  edit self,
+  edit waiting: List<Edit>,
+  edit work: Work,
+  edit from: List<Move>,
+  edit to: List<Move>,
+) {
   move = from.pop() else return
   to.push(Move { ..move, back_to: work })
-  work = if move.is_change { @change(work, move.back_to.text) } else { move.back_to }
+  work = if move.is_change { @change(edit waiting, work, move.back_to.text) } else { move.back_to }
 }
 
 // Takes the step on the page and in the model.
@@ -119,23 +190,29 @@ fn Model.follow(edit self, edit visit: Visit, step: Step) {
   press(visit.tab, step)
   shown = song_on(visit.tab)
   match step {
-    :open(other) => if other != link { visit.move_to(@open(other), is_change: false) }
+    :open(other) => if other != link {
+      visit.move_to(@open(other, waiting: visit.waiting), is_change: false)
+    }
     :open_saved(at) => visit.move_to(offered[at], is_change: false)
     :clear => {
       tune = Text(visit.work.text.cut('.').0)
       if tune != visit.work.text { visit.move_to(@begin(tune), is_change: false) }
     }
-    :delete(at) => @saved.retain(work => work.number != offered[at].number)
+    :delete(at) => @delete(edit visit.waiting, offered[at])
     :copy_link => {}
-    :undo => @retrace(edit visit.work, edit visit.past, edit visit.future)
-    :redo => @retrace(edit visit.work, edit visit.future, edit visit.past)
+    :set_full(is_full) => @is_full = is_full
+    :undo => @retrace(edit visit.waiting, edit visit.work, edit visit.past, edit visit.future)
+    :redo => @retrace(edit visit.waiting, edit visit.work, edit visit.future, edit visit.past)
     :reload => visit = @arrive(visit.tab, link)
     :shuffle | :add_gate | :resize => if shown != visit.work.text {
-      visit.move_to(@change(visit.work, shown), is_change: true)
+      changed = @change(edit visit.waiting, visit.work, shown)
+      visit.move_to(changed, is_change: true)
     }
   }
 
   expect shown == visit.work.text
+  expect is_warned(visit.tab) == @is_warning
+  if replace(edit @is_warning, false) { dismiss_warning(visit.tab) }
 }
 
 // From a link that the page opened with, Undo leads to the song that was changed last.
@@ -145,11 +222,13 @@ fn Model.arrive(edit self, tab: BrowserTab, link: Str) -> Visit {
   visit
 }
 
-fn menu_line(work: Work) -> Text {
+// Only a song that's stored just as it stands is called saved.
+fn Model.menu_line(self, work: Work) -> Text {
   parts = work.text.split('.').list()
   tune = parts[0].bytes.map(letter => "{letter - 'a' + 1}").join(" ")
   gate_count = (parts[1..].sum(column => column.size) / 2).with_noun("gate", "gates")
-  "Your song {tune} Saved with {gate_count} in {(parts.size - 1).with_noun("column", "columns")}"
+  state = if @saved.has(work) { "Saved" } else { "Not saved," }
+  "Your song {tune} {state} with {gate_count} in {(parts.size - 1).with_noun("column", "columns")}"
 }
 
 // Two tabs of one browser take turns at the steps.
@@ -164,12 +243,12 @@ fn take_turns(edit dice: random.Rng, steps: [Step]) {
     edit visit = visits[dice.below(2)]
     model.follow(edit visit, step)
     expect stored_songs(visit.tab) == model.saved.map(work => work.text)
-    expect saved_songs(visit.tab) == model.offered(visit).map(menu_line)
+    expect saved_songs(visit.tab) == model.offered(visit).map(work => model.menu_line(work))
   }
 
   var newcomer = model.arrive(open_tab("/"), "")
   expect song_on(newcomer.tab) == newcomer.work.text
-  expect saved_songs(newcomer.tab) == model.offered(newcomer).map(menu_line)
+  expect saved_songs(newcomer.tab) == model.offered(newcomer).map(work => model.menu_line(work))
   model.follow(edit newcomer, :open_saved(0))
 }
 
@@ -211,6 +290,22 @@ test "a change, Undo or Redo affects only its own song, however many are identic
   set_time_limit(120s)
   var dice = random.new(each(0..6)), steps = List<Step>()
   for _ in 0..50 { steps.push(step_among_twins(edit dice)) }
+  take_turns(edit dice, steps)
+}
+
+fn step_short_of_room(edit dice: random.Rng) -> Step {
+  match dice.below(10) {
+    0 | 1 => :set_full(dice.below(2) == 0)
+    2 | 3 => :add_gate
+    4 => :open(links[dice.below(links.size)])
+    else => step_among_twins(edit dice)
+  }
+}
+
+test "what's called saved is stored, each failed save warns, and one with room stores all that wait" {
+  set_time_limit(120s)
+  var dice = random.new(each(0..6)), steps: List<Step> = [:add_gate, :set_full(true)]
+  for _ in 0..50 { steps.push(step_short_of_room(edit dice)) }
   take_turns(edit dice, steps)
 }
 
