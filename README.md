@@ -44,6 +44,8 @@ These must always hold:
 
 - **A saved song is replaced only by a change that you make to that very song, and disappears only
   when you delete it.**
+- **A song that the page calls saved is stored just as it's described, and a failed save never stops
+  a later one that has room.**
 - **The sea never takes the board by itself while you're holding a piece.**
 - **Packing never changes the last bar of any tune.**
 - **With Mirror on, placing or removing a gate never changes any gate but that one and its twin.
@@ -74,8 +76,18 @@ Songs:
 - Undo keeps 200 steps, and doesn't outlast a reload.
 - A save needn't outlast a crash. A browser that's killed can lose the last minute of changes.
 - A browser has no lock on its storage, so if two tabs save within a few milliseconds, one change
-  can be lost. If the storage is full, the page says so, and the address keeps the song that's on
-  the board.
+  can be lost.
+
+When the storage is full:
+
+- A change or a deletion that finds no room waits in its tab. Each failed save brings up a warning,
+  even if the last was dismissed. Layouts lists a waiting song first, marked "Not saved", in place of
+  its stored self.
+- The tab's next change or deletion that has room is stored first, and then each waiting one that
+  fits. A song that waited counts as changed when it's stored, just before the one on the board.
+- What other tabs did meanwhile stands. If one changed a song that was waiting, both results are
+  kept. If one deleted it, the waiting song is saved anew.
+- What's waiting doesn't outlast a reload, but the address keeps the song that's on the board.
 
 Mirror:
 
@@ -158,6 +170,7 @@ which stops the change that you were making, is ruled out only where the table s
 | For fewest gates, a layout beats the record just when it has fewer gates, or as many in fewer columns. Fewest columns goes the other way round. If there's no record yet, any layout that sorts wins. | `Record.beats` |
 | On each beat, a piece that moved chimes, one that stayed is the refrain, and a swap clicks once. The last bar resolves if it's sorted, and clashes if it isn't. | `score.sounds_at`, `Column.next_bar` |
 | Saving a change puts that song first in the list, in place of its old self. Deleting takes out just one song. Every other stays, in order, even if it's identical. That the page picks the right song to replace or delete is only tested. | `Collection.save`, `remove` |
+| Making a change that had to wait takes out only that song's old self, and brings no other song back. That the page keeps the change and tries it again is only tested. | `Collection.apply` |
 
 Three more are proved of the page itself, and so rely on Stet's experimental model of a page:
 
@@ -185,6 +198,8 @@ The rest is **only tested**:
   saving_model.tests has two tabs take turns at changes, links, a layout, deleting, undo, redo and
   reloads, often among identical songs. It also checks that one tab's address leads to its song,
   through Back and Forward.
+- That a song called saved is stored, that a failed save warns, and that waiting songs are stored
+  later. The same model fills and empties the storage, and waiting.tests has the examples.
 - That just your edits set records, that nothing but forgetting removes one, and that the book shows
   each with its counts, star and total. board_model.tests follows the records too. records.tests,
   record_book.tests and forgetting.tests add two tabs, full storage and damaged records.
@@ -211,8 +226,10 @@ Beside them, studio.stet, saving.stet, records.stet, pegs.stet and player.stet h
 most other files are views.
 
 The page uses Stet's look, icons, menus, dialog, toasts, tooltips, shortcuts, extra/undo,
-extra/data_table, and extra/sortable with its dragging. It leaves three parts that might have fit.
+extra/data_table, and extra/sortable with its dragging. It leaves four parts that might have fit.
 extra/zoomable pans by dragging, which on this board places gates, so the board scrolls sideways
 instead. widgets/list_keys moves along one list, and the pegs are a grid. `storage.records` loads and
 saves a moment later, but an edit has to be compared with the stored record at once, so each record
-is a song's text under a plain key, such as "record/8/gates".
+is a song's text under a plain key, such as "record/8/gates". The warning of a failed save is drawn
+by the page, since a slot's own notice stays dismissed, and a plain toast can't be taken down once
+the song is stored.

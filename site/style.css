@@ -70,4 +70,22 @@ main {
 .hint { flex: 1 1 20rem; margin: 0 }
 .hint.refused { color: var(--coral) }
 
+.save-warning {
+  position: fixed;
+  inset: auto 1rem 1rem;
+  z-index: 10;
+  display: flex;
+  align-items: center;
+  gap: 1rem;
+  width: fit-content;
+  margin-inline: auto;
+  padding: 0.7rem 1rem;
+  border: 1px solid var(--coral);
+  border-radius: var(--radius);
+  background: var(--pool);
+  color: #fff1ec;
+}
+
+.save-warning button { flex: none; color: inherit; text-decoration: underline }
+
 @media (max-width: 62rem) { main { grid-template-columns: minmax(0, 1fr) } }

@@ -37,9 +37,17 @@ view Page() {
       <Guide/>
     </main>
     <RecordBook/>
+    if saving.is_warning { <SaveWarning/> }
     <dialog.ConfirmDialog/>
     <tooltips.Tooltips/>
     <toasts.ToastList/>
+  </div>
+}
+
+view SaveWarning() {
+  <div class="save-warning dark" role="alert">
+    "Your changes couldn't be saved on this device. "
+    <button class="link" on.click={saving.dismiss_warning()}>"Dismiss"</button>
   </div>
 }
 

@@ -50,9 +50,10 @@ view SavedSongs() {
   if not @others.is_empty() { <hr/> }
   for at, work in @others key at {
     (tune, size) = (tune_of(work.song), size_of(work.song.layout))
+    state = if saving.is_saved(work) { "Saved" } else { "Not saved," }
     <div class="saved" role="group">
       <menus.MenuItem on.click={studio.open(work)}>
-        <Choice title="Your song {tune}" note="Saved with {size}"/>
+        <Choice title="Your song {tune}" note="{state} with {size}"/>
       </menus.MenuItem>
       <menus.MenuItem
         class="delete"

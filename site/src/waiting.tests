@@ -71,3 +71,35 @@ test "each failed save warns, and a waiting song is marked until another song's 
   expect saved_songs(tab) == ["Your song 4 3 2 1 Saved with 3 gates in 2 columns"]
   expect stored_songs(tab).size == 2
 }
+
+test "Undo leads back to a song that waited, which is then changed in its own place" {
+  tab = fail_to_save()
+  choose_layout(tab, "Ripples")
+  tab.set_storage_full(false)
+  pick(tab, ["A1"])
+  for _ in 0..2 { tab.click("Undo") }
+  pick(tab, ["A2", "C2"])
+  expect stored_songs(tab).size == 2 and stored_songs(tab)[0] == "dcba.abcd.ac"
+}
+
+test "a waiting song can be deleted, and takes its stored self with it once there's room" {
+  tab = fail_to_save()
+  tab.visit("/#cba")
+  is_still_full = each(true, false)
+  tab.set_storage_full(is_still_full)
+  ask_to_delete(tab, 0)
+  tab.click("Delete")
+  expect saved_songs(tab) == [] and is_warned(tab) == is_still_full
+  tab.set_storage_full(false)
+  pick(tab, ["A1", "B1"])
+  expect stored_songs(tab) == ["cba.ab"] and not is_warned(tab)
+}
+
+test "deleting another tab's song stores the one that's waiting" {
+  tab = fail_to_save()
+  tab.set_storage_full(false)
+  pick(open_tab("/#cba"), ["A1", "B1"])
+  ask_to_delete(tab, 0)
+  tab.click("Delete")
+  expect stored_songs(tab) == ["dcba.abcd"] and saved_songs(tab) == []
+}

@@ -26,6 +26,27 @@ pub fn Collection.save(edit self, from: Entry?, text: Str, new_id: Str) -> Entry
   saved
 }
 
+// A change that's waiting for room in the storage. `from` is the song as it was stored, if it was,
+// and `to` is none if it has been deleted.
+pub data Change { from: Entry?, to: Entry? }
+
+// The collection may have gone on without the change, so `from` needn't still be here.
+pub fn Collection.apply(edit self, change: Change) {
+  spec others = if change.from is some(entry) and (old @entries).find(entry) is some(at) {
+    (old @entries)[..at] + (old @entries)[at + 1..]
+  } else {
+    old @entries
+  }
+  claim @entries == if change.to is some(entry) { [entry] + others } else { others }
+
+  // Nothing that was saved meanwhile is lost, and nothing that was deleted comes back.
+  claim every other in old @entries { change.from == other or @entries.has(other) }
+  claim every entry in @entries { change.to == entry or (old @entries).has(entry) }
+
+  if change.from is some(entry) { _ = @remove(entry) }
+  if change.to is some(entry) { @entries.insert(0, entry) }
+}
+
 // Returns false if the entry isn't here.
 pub fn Collection.remove(edit self, entry: Entry) -> Bool {
   claim result == (old @entries).has(entry)
