@@ -5,12 +5,7 @@
 // speaker and synthesizer all run. Only the audio device and the passing of time are stand-ins, so
 // that a busy machine hears the same as an idle one.
 import assert from "node:assert/strict"
-import { spawn } from "node:child_process"
-import { once } from "node:events"
-import { existsSync, mkdtempSync, readFile, rmSync } from "node:fs"
-import { createServer } from "node:http"
-import { tmpdir } from "node:os"
-import { delimiter, extname, join } from "node:path"
+import { runChecks } from "./support/chromium.mjs"
 
 const sampleRate = 22_050
 const beat = 0.5
@@ -43,77 +38,16 @@ function fakeDevice(sampleRate) {
   }
 }
 
-async function serveSite() {
-  const types = { ".html": "text/html", ".js": "text/javascript", ".svg": "image/svg+xml" }
-  const server = createServer((request, response) => {
-    const path = request.url === "/" ? "/index.html" : request.url
-    readFile(join(process.env.SITE, path), (error, body) => {
-      response.setHeader("content-type", types[extname(path)] ?? "text/plain")
-      response.statusCode = error ? 404 : 200
-      response.end(body)
-    })
-  })
-
-  await once(server.listen(0, "127.0.0.1"), "listening")
-  return server
-}
-
-function findChromium() {
-  const names = ["chromium", "chromium-browser", "google-chrome", "chrome-headless-shell"]
-  const paths = process.env.PATH.split(delimiter).flatMap(dir => names.map(name => join(dir, name)))
-  return process.env.CHROME_PATH ?? paths.find(existsSync) ?? assert.fail("Chromium isn't on PATH")
-}
-
-// Speaks the DevTools protocol over a pipe.
-function startChromium(profile) {
-  const flags = ["--headless", "--remote-debugging-pipe", `--user-data-dir=${profile}`]
-  if (process.env.STET_NO_BROWSER_SANDBOX === "1") flags.push("--no-sandbox")
-  const child = spawn(findChromium(), flags, {
-    stdio: ["ignore", "ignore", "ignore", "pipe", "pipe"],
-  })
-
-  let unread = "", lastId = 0
-  child.stdio[4].setEncoding("utf8").on("data", text => {
-    const messages = (unread + text).split("\0")
-    unread = messages.pop()
-    for (const message of messages.map(it => JSON.parse(it))) {
-      child.emit(message.id ? `reply ${message.id}` : message.method, message)
-    }
-  })
-
-  const next = async name => (await once(child, name, { signal: AbortSignal.timeout(120_000) }))[0]
-  const send = async (method, params, sessionId) => {
-    child.stdio[3].write(`${JSON.stringify({ id: ++lastId, method, params, sessionId })}\0`)
-    const reply = await next(`reply ${lastId}`)
-    assert.equal(reply.error, undefined)
-    return reply.result
-  }
-
-  return { send, next, close: () => Promise.all([next("exit"), send("Browser.close")]) }
-}
-
 // Opens a song at the slowest tempo, takes some steps, and returns all the sound that it made.
-async function record(song, steps) {
-  const { targetId } = await chromium.send("Target.createTarget", { url: "about:blank" })
-  const { sessionId } = await chromium.send("Target.attachToTarget", { targetId, flatten: true })
-  const send = (method, params) => chromium.send(method, params, sessionId)
-  const run = async expression => {
-    const request = { expression, awaitPromise: true, returnByValue: true }
-    const reply = await send("Runtime.evaluate", request)
-    assert.equal(reply.exceptionDetails, undefined)
-    return reply.result.value
-  }
-
-  const click = selector => run(`document.querySelector(${JSON.stringify(selector)}).click()`)
+async function record(openTab, song, steps) {
+  const { send, run, next, click, load, close } = await openTab()
   const wait = seconds => Promise.all([
-    chromium.next("Emulation.virtualTimeBudgetExpired"),
+    next("Emulation.virtualTimeBudgetExpired"),
     send("Emulation.setVirtualTimePolicy", { policy: "advance", budget: seconds * 1000 }),
   ])
 
-  await send("Page.enable")
   await send("Page.addScriptToEvaluateOnNewDocument", { source: `(${fakeDevice})(${sampleRate})` })
-  const url = `http://127.0.0.1:${server.address().port}/#${song}`
-  await Promise.all([chromium.next("Page.loadEventFired"), send("Page.navigate", { url })])
+  await load(song)
   await wait(5)
   await run(`{
     const tempo = document.querySelector("input[type=range]")
@@ -126,7 +60,7 @@ async function record(song, steps) {
   // Nothing is rendered while time stands still.
   await send("Emulation.setVirtualTimePolicy", { policy: "advance" })
   const samples = await run("device.startRendering().then(sound => [...sound.getChannelData(0)])")
-  await chromium.send("Target.closeTarget", { targetId })
+  await close()
   return samples
 }
 
@@ -168,8 +102,8 @@ function barsIn(samples, count) {
     pitches.map((_, lane) => noteAt(samples, start + (bar * 6 + lane) * beat, lane)).join(" "))
 }
 
-async function playsEachBar() {
-  const samples = await record("dbac.ac.cd", async page => {
+async function playsEachBar(openTab) {
+  const samples = await record(openTab, "dbac.ac.cd", async page => {
     await page.click(".play")
     await page.wait(15)
   })
@@ -178,8 +112,8 @@ async function playsEachBar() {
   assert.ok(samples.every(sample => Math.abs(sample) < 1), "the sound is clipped")
 }
 
-async function playsTheSeasTune() {
-  const samples = await record("cdab.abcd", async page => {
+async function playsTheSeasTune(openTab) {
+  const samples = await record(openTab, "cdab.abcd", async page => {
     await page.click(".defeat")
     await page.wait(12)
   })
@@ -187,8 +121,8 @@ async function playsTheSeasTune() {
   assert.deepEqual(barsIn(samples, 2), ["1 4 1 4", "(1) (4) (1) (4)"])
 }
 
-async function isSilentWhenMuted() {
-  const samples = await record("dbac.ac.cd", async page => {
+async function isSilentWhenMuted(openTab) {
+  const samples = await record(openTab, "dbac.ac.cd", async page => {
     await page.click("[aria-label=Mute]")
     await page.click(".play")
     await page.wait(15)
@@ -198,8 +132,8 @@ async function isSilentWhenMuted() {
 }
 
 // The sleep leaves the device's clock a minute behind the page's.
-async function ringsAfterTheDeviceSleeps() {
-  const samples = await record("dbac.ac.cd", async page => {
+async function ringsAfterTheDeviceSleeps(openTab) {
+  const samples = await record(openTab, "dbac.ac.cd", async page => {
     await page.click("#bar-1 li:nth-child(2) .glass")
     await page.wait(3)
     await page.run("device.sleep()")
@@ -211,16 +145,4 @@ async function ringsAfterTheDeviceSleeps() {
   assert.deepEqual([0, 3].map(time => noteAt(samples, firstSound(samples) + time, 0)), ["2", "4"])
 }
 
-const profile = mkdtempSync(join(tmpdir(), "sea-glass-"))
-const server = await serveSite()
-const chromium = startChromium(profile)
-try {
-  await playsEachBar()
-  await playsTheSeasTune()
-  await isSilentWhenMuted()
-  await ringsAfterTheDeviceSleeps()
-} finally {
-  server.close()
-  await chromium.close()
-  rmSync(profile, { recursive: true, force: true, maxRetries: 10 })
-}
+await runChecks(playsEachBar, playsTheSeasTune, isSilentWhenMuted, ringsAfterTheDeviceSleeps)
