@@ -8,7 +8,7 @@ It's written in Stet. Stet's pages are experimental, and this one has only been 
 
     stet run --watch       # serves it at http://127.0.0.1:8080 (needs Node 22.15 or later)
     stet test              # runs the tests, some of them in Chromium
-    stet test --scripts    # also listens to the built page
+    stet test --scripts    # also runs the scripts that drive the built page
     stet prove             # proves the claims
     stet release           # writes the site to site/dist
 
@@ -200,6 +200,7 @@ The rest is **only tested**:
   through Back and Forward.
 - That a song called saved is stored, that a failed save warns, and that waiting songs are stored
   later. The same model fills and empties the storage, and waiting.tests has the examples.
+  test/quota.mjs uses Chromium's real limit, with room for one song and not for another.
 - That just your edits set records, that nothing but forgetting removes one, and that the book shows
   each with its counts, star and total. board_model.tests follows the records too. records.tests,
   record_book.tests and forgetting.tests add two tabs, full storage and damaged records.

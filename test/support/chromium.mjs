@@ -6,6 +6,7 @@ import { existsSync, mkdtempSync, readFile, rmSync } from "node:fs"
 import { createServer } from "node:http"
 import { tmpdir } from "node:os"
 import { delimiter, extname, join } from "node:path"
+import { setTimeout as sleep } from "node:timers/promises"
 
 async function serveSite() {
   const types = { ".html": "text/html", ".js": "text/javascript", ".svg": "image/svg+xml" }
@@ -67,10 +68,19 @@ async function openTab(chromium, origin) {
     return reply.result.value
   }
 
+  const until = async condition => {
+    const deadline = Date.now() + 60_000
+    while (!await run(condition)) {
+      assert.ok(Date.now() < deadline, `this never became true: ${condition}`)
+      await sleep(20)
+    }
+  }
+
   await send("Page.enable")
   return {
     send,
     run,
+    until,
     next: chromium.next,
     click: selector => run(`document.querySelector(${JSON.stringify(selector)}).click()`),
     load: song => Promise.all([
