@@ -47,6 +47,7 @@ These must always hold:
 - **A song that the page calls saved is stored just as it's described, and a failed save never stops
   a later one that has room.**
 - **The sea never takes the board by itself while you're holding a piece.**
+- **A drag changes no gate outside the column where it began.**
 - **Packing never changes the last bar of any tune.**
 - **With Mirror on, placing or removing a gate never changes any gate but that one and its twin.
   With it off, only that one changes.**
@@ -88,6 +89,11 @@ When the storage is full:
 - What other tabs did meanwhile stands. If one changed a song that was waiting, both results are
   kept. If one deleted it, the waiting song is saved anew.
 - What's waiting doesn't outlast a reload, but the address keeps the song that's on the board.
+
+Pegs:
+
+- The first finger on the pegs has them to itself until it lifts, and so does a mouse. Its drag
+  finishes as if it were alone, and any other that lands on a peg meanwhile does nothing.
 
 Mirror:
 
@@ -191,6 +197,8 @@ The rest is **only tested**:
 - That the controls, undo, redo and links make the right change. board_model.tests takes random
   steps on up to six lanes while the song plays, and compares the page with a plain model after each.
   One fixed case does the same on twelve. Dragging has examples of its own.
+- That a drag keeps to its column. pressing.tests makes random drags in Chromium, each alone and then
+  with a second finger or a mouse.
 - That the switch decides which rule is used, that a gate and its twin are one step of Undo and one
   try at a record, and that the hint names the twin. board_model.tests follows Mirror too, and
   mirroring.tests has the examples.

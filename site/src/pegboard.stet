@@ -41,39 +41,41 @@ fn move_focus(from: Peg, event: KeyEvent) {
   Window.focus(id_of(nearest_peg(from.column + right, from.lane + up)))
 }
 
+// The whole board has one drag, so the pointer that presses first has the pegs to itself.
+live drag = dragging.drag<Peg>(
+  on.lift: lift(value),
+  on.follow: follow(),
+  on.drop: pegs.finish_stretch(),
+  on.cancel: pegs.cancel(),
+)
+
+// The browser sends a click after a drag that ends where it began, and that isn't a press.
+var has_dragged = false
+
+fn hold(peg: Peg, event: PointerEvent) {
+  is_first = @drag.begin(peg, event.handle) or not @drag.is_pressed
+  if is_first { @has_dragged = false }
+}
+
+fn lift(peg: Peg) {
+  @has_dragged = true
+  pegs.begin_stretch(peg)
+  follow()
+}
+
+// The loose end follows the pointer's height alone, so a drag needn't be straight.
+fn follow() {
+  column = pegs.stretch?.anchor.column else return
+  box = page.rect("#pegs-{column + 1}") else return
+  pegs.stretch_to(drawing.lane_at(100.0 * (@drag.pointer.y - box.y) / box.height, studio.lanes))
+}
+
+fn click(peg: Peg, event: PointerEvent) {
+  is_by_key = event.click_count == 0
+  if is_by_key or not (@has_dragged or @drag.is_pressed) { pegs.press(peg) }
+}
+
 pub view Pegboard(column: Int) {
-  // The browser sends a click after a drag that ends where it began, and that isn't a press.
-  var has_dragged = false
-
-  live drag = dragging.drag<Peg>(
-    on.lift: lift(value),
-    on.follow: follow(),
-    on.drop: pegs.finish_stretch(),
-    on.cancel: pegs.cancel(),
-  )
-
-  fn hold(peg: Peg, event: PointerEvent) {
-    @has_dragged = false
-    @drag.begin(peg, event.handle)
-  }
-
-  fn lift(peg: Peg) {
-    @has_dragged = true
-    pegs.begin_stretch(peg)
-    follow()
-  }
-
-  // The loose end follows the pointer's height alone, so a drag needn't be straight.
-  fn follow() {
-    box = page.rect("#pegs-{column + 1}") else return
-    pegs.stretch_to(drawing.lane_at(100.0 * (@drag.pointer.y - box.y) / box.height, studio.lanes))
-  }
-
-  fn click(peg: Peg, event: PointerEvent) {
-    is_by_key = event.click_count == 0
-    if is_by_key or not @has_dragged { pegs.press(peg) }
-  }
-
   <div
     class="pegs"
     id="pegs-{column + 1}"
