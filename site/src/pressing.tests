@@ -1,8 +1,8 @@
 // What a press of a finger or a mouse does to the pegs. These run in Chromium.
 import random
-import test_tabs { BrowserTab, open_blank_tab, wait }
+import test_tabs { BrowserTab, css, open_blank_tab, wait }
 import ./sound/speaker { Speaker }
-import ./visitor { SilentSpeaker, gates, peg }
+import ./visitor { SilentSpeaker, gates, peg, pick }
 
 with test_tabs, Speaker = SilentSpeaker {}
 
@@ -94,4 +94,40 @@ test "whatever a second pointer does, a drag does what it would alone, and only 
     for at, held in results[1] { expect at + 1 == column or held == before[at] }
     expect results[1] == results[0]
   }
+}
+
+fn picked_count(tab: BrowserTab) -> Int { tab.count(css(".peg[aria-pressed=true]")) }
+
+test "a slow tap, or a click that slips, places a gate in one step of Undo" {
+  set_time_limit(120s)
+  tab = open_tablet("/#dcba")
+  pick(tab, ["A1"])
+  if each(some(350ms), some(600ms), none) is some(time) {
+    tab.finger_down(peg("C1"), 20.0, 20.0)
+    wait(time)
+    tab.finger_up()
+  } else {
+    tab.point_at(peg("C1"), 20.0, 20.0)
+    tab.pointer_down()
+    tab.point_at(peg("C1"), 26.0, 20.0)
+    tab.pointer_up()
+  }
+
+  expect gates(tab, 1) == "AC" and picked_count(tab) == 0
+  tab.click("Undo")
+  expect gates(tab, 1) == "" and tab.count(css(".peg")) == 4
+}
+
+test "a slow tap on a gate's end removes it, but a drag that goes away and comes back doesn't" {
+  set_time_limit(120s)
+  tab = open_tablet("/#dcba.ab")
+  tab.finger_down(peg("A1"), 20.0, 20.0)
+  wait(600ms)
+  is_dragged = each(false, true)
+  if is_dragged {
+    for name in ["C1", "A1"] { tab.finger_move(peg(name), 20.0, 20.0) }
+  }
+
+  tab.finger_up()
+  expect gates(tab, 1) == (if is_dragged { "AB" } else { "" }) and picked_count(tab) == 0
 }
