@@ -1,8 +1,8 @@
 // What a press of a finger or a mouse does to the pegs. These run in Chromium.
 import random
-import test_tabs { BrowserTab, css, open_blank_tab, wait }
+import test_tabs { BrowserTab, css, open_blank_tab, open_tab, wait }
 import ./sound/speaker { Speaker }
-import ./visitor { SilentSpeaker, gates, peg, pick }
+import ./visitor { SilentSpeaker, gates, hint, peg, pick }
 
 with test_tabs, Speaker = SilentSpeaker {}
 
@@ -130,4 +130,76 @@ test "a slow tap on a gate's end removes it, but a drag that goes away and comes
 
   tab.finger_up()
   expect gates(tab, 1) == (if is_dragged { "AB" } else { "" }) and picked_count(tab) == 0
+}
+
+type Pointer = finger | mouse
+
+fn Pointer.press(self, tab: BrowserTab, name: Str) {
+  if self == :finger { return tab.finger_down(peg(name), 20.0, 20.0) }
+  tab.point_at(peg(name), 20.0, 20.0)
+  tab.pointer_down()
+}
+
+fn Pointer.move(self, tab: BrowserTab, name: Str, x: F64 = 20.0, y: F64 = 20.0) {
+  if self == :finger { tab.finger_move(peg(name), x, y) } else { tab.point_at(peg(name), x, y) }
+}
+
+fn Pointer.lift(self, tab: BrowserTab) {
+  if self == :finger { tab.finger_up() } else { tab.pointer_up() }
+}
+
+fn board(tab: BrowserTab) -> Text { "{columns(tab, 3).join(", ")}. {hint(tab)}" }
+
+// The second tab takes the same picks by keyboard. No slip goes far enough to scroll the page.
+test "a press that stays on its peg picks it once, however long it lasts and wherever it slips" {
+  set_time_limit(120s)
+  (pointer, seed) = (each(Pointer.all), each(0..2))
+  var dice = random.new(seed)
+  (tab, by_keys) = (open_tablet("/#fedcba.ab.cf"), open_tab("/#fedcba.ab.cf", browser: "other"))
+  for _ in 0..16 {
+    name = any_peg(edit dice, 1 + dice.below(5) / 4)
+    pointer.press(tab, name)
+    for _ in 0..dice.below(3) {
+      wait([0ms, 100ms, 400ms][dice.below(3)])
+      pointer.move(tab, name, x: F64(10 + dice.below(21)), y: F64(10 + dice.below(21)))
+    }
+
+    wait([0ms, 200ms, 350ms, 3s][dice.below(4)])
+    pointer.lift(tab)
+    pick(by_keys, [name])
+    expect board(tab) == board(by_keys)
+    wait(1s)
+  }
+}
+
+type Abandoning = comes_back | comes_back_sideways | escapes | is_interrupted | scrolls
+
+test "a press that comes back from another peg, is cancelled or scrolls the page changes no gate" {
+  set_time_limit(120s)
+  pointer = each(Pointer.all)
+  tab = open_tablet("/#fedcba.ab.cf")
+  for how in Abandoning.all {
+    if pointer == :mouse and how is :is_interrupted | :scrolls { continue }
+
+    // The first of these would remove a gate, and the second would place one.
+    for name in ["C2", "D2"] {
+      if name == "D2" { pick(tab, ["E2"]) }
+      pointer.press(tab, name)
+      if how != :scrolls { wait(600ms) }
+      match how {
+        :comes_back => for next in ["B2", name] { pointer.move(tab, next) }
+        :comes_back_sideways => for next in ["{name[..1]}1", name] { pointer.move(tab, next) }
+        :escapes => tab.press("escape")
+        :is_interrupted => tab.cancel_touch()
+        :scrolls => {
+          pointer.move(tab, name, y: -5.0)
+          wait(600ms)
+        }
+      }
+
+      if how != :is_interrupted { pointer.lift(tab) }
+      expect columns(tab, 3) == ["AB", "CF", ""]
+      tab.press("escape")
+    }
+  }
 }
