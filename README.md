@@ -92,6 +92,9 @@ When the storage is full:
 
 Pegs:
 
+- A press that never leaves its peg is a pick, however long it lasts. Once it has left, it's a drag,
+  and one that comes back changes no gate. Nor does a press that scrolls the page or is cancelled,
+  whether by Escape, by the browser or by a change to the song.
 - The first finger on the pegs has them to itself until it lifts, and so does a mouse. Its drag
   finishes as if it were alone, and any other that lands on a peg meanwhile does nothing.
 
@@ -197,8 +200,9 @@ The rest is **only tested**:
 - That the controls, undo, redo and links make the right change. board_model.tests takes random
   steps on up to six lanes while the song plays, and compares the page with a plain model after each.
   One fixed case does the same on twelve. Dragging has examples of its own.
-- That a drag keeps to its column. pressing.tests makes random drags in Chromium, each alone and then
-  with a second finger or a mouse.
+- That a drag keeps to its column, and that a slow or slipping press picks once. pressing.tests makes
+  random drags in Chromium, each alone and then with a second finger or a mouse, and compares random
+  presses with the keyboard's. No real touch screen has been tried.
 - That the switch decides which rule is used, that a gate and its twin are one step of Undo and one
   try at a record, and that the hint names the twin. board_model.tests follows Mirror too, and
   mirroring.tests has the examples.

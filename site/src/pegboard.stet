@@ -43,48 +43,74 @@ fn move_focus(from: Peg, event: KeyEvent) {
 
 // The whole board has one drag, so the pointer that presses first has the pegs to itself.
 live drag = dragging.drag<Peg>(
-  on.lift: lift(value),
+  on.lift: follow(),
   on.follow: follow(),
   on.drop: pegs.finish_stretch(),
   on.cancel: pegs.cancel(),
 )
 
-// The browser sends a click after a drag that ends where it began, and that isn't a press.
-var has_dragged = false
+// The event that began the latest press.
+var pressed_by: PointerEvent? = none
+
+// A browser may send no click after a touch that lasts longer than this.
+const quick_tap_ms = 250.0
 
 fn hold(peg: Peg, event: PointerEvent) {
   is_first = @drag.begin(peg, event.handle) or not @drag.is_pressed
-  if is_first { @has_dragged = false }
+  if not is_first or event.button != 0 { return }
+  @pressed_by = event
+  pegs.hold(peg)
 }
 
-fn lift(peg: Peg) {
-  @has_dragged = true
-  pegs.begin_stretch(peg)
-  follow()
-}
-
-// The loose end follows the pointer's height alone, so a drag needn't be straight.
+// A press becomes a stretch once it leaves its peg. The loose end follows the pointer's height
+// alone, so a drag needn't be straight.
 fn follow() {
+  if pegs.held is some(peg) and not is_over(peg, @drag.pointer) { pegs.begin_stretch(peg) }
   column = pegs.stretch?.anchor.column else return
   box = page.rect("#pegs-{column + 1}") else return
   pegs.stretch_to(drawing.lane_at(100.0 * (@drag.pointer.y - box.y) / box.height, studio.lanes))
 }
 
+fn is_over(peg: Peg, point: dragging.Point) -> Bool {
+  box = page.rect("#{id_of(peg)}") else return false
+  box.x <= point.x <= box.x + box.width and box.y <= point.y <= box.y + box.height
+}
+
+fn finish_slow_tap(peg: Peg, event: PointerEvent) {
+  start = @pressed_by else return
+  is_slow = event.time_stamp - start.time_stamp > quick_tap_ms
+  if event.id == start.id and (event.touch or event.pen) and is_slow { pegs.let_go(peg) }
+}
+
 fn click(peg: Peg, event: PointerEvent) {
   is_by_key = event.click_count == 0
-  if is_by_key or not (@has_dragged or @drag.is_pressed) { pegs.press(peg) }
+  if is_by_key { pegs.press(peg) } else if not @drag.is_pressed { pegs.let_go(peg) }
+}
+
+// A touch that has already done its work needs no click, which might land on something that has
+// since moved under the finger.
+fn drop_spare_click(event: BasicEvent) {
+  if pegs.held is none { event.prevent_default() }
 }
 
 pub view Pegboard(column: Int) {
+  live is_ready_to_drag = @drag.is_lifted and pegs.held?.column == column
+
   <div
     class="pegs"
     id="pegs-{column + 1}"
-    class.choosing={pegs.picked?.column == column or pegs.stretch?.anchor.column == column}
+    class.choosing={pegs.picked?.column == column or pegs.stretch?.anchor.column == column or @is_ready_to_drag}
     on.touchmove={if @drag.is_lifted { event.prevent_default() }}
+    on.touchend={drop_spare_click(event)}
   >
     for lane in 0..studio.lanes {
       peg = Peg { column, lane }
-      <PegButton peg={peg} on.pointerdown={hold(peg, event)} on.click={click(peg, event)}/>
+      <PegButton
+        peg={peg}
+        on.pointerdown={hold(peg, event)}
+        on.pointerup={finish_slow_tap(peg, event)}
+        on.click={click(peg, event)}
+      />
     }
   </div>
 }

@@ -16,6 +16,9 @@ pub var is_mirroring = false
 // The first end of a gate that's being placed.
 pub var picked: Peg? = none
 
+// The peg that a pointer has pressed, and hasn't yet left or let go of.
+pub var held: Peg? = none
+
 // A gate that's being dragged out from one peg, and the lane that its loose end is over.
 pub data Stretch { anchor: Peg, loose_end: Lane? }
 
@@ -78,8 +81,16 @@ pub fn set_mirroring(is_on: Bool) { @is_mirroring = is_on }
 
 pub fn cancel() {
   @picked = none
+  @held = none
   @stretch = none
   @refusal = none
+}
+
+pub fn hold(peg: Peg) { @held = peg }
+
+// A press that has stayed on its peg picks it, and only once.
+pub fn let_go(peg: Peg) {
+  if @held.take() == peg { press(peg) }
 }
 
 pub fn press(peg: Peg) {

@@ -164,7 +164,11 @@ test "a press that stays on its peg picks it once, however long it lasts and whe
       pointer.move(tab, name, x: F64(10 + dice.below(21)), y: F64(10 + dice.below(21)))
     }
 
-    wait([0ms, 200ms, 350ms, 3s][dice.below(4)])
+    rest = [0ms, 200ms, 600ms, 3s][dice.below(4)]
+    wait(rest)
+
+    // A browser sends no click after a finger has gone this far.
+    if rest > 200ms and dice.below(2) == 0 { pointer.move(tab, name, x: 50.0, y: 50.0) }
     pointer.lift(tab)
     pick(by_keys, [name])
     expect board(tab) == board(by_keys)
