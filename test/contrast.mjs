@@ -1,0 +1,86 @@
+#!/usr/bin/env node
+// Looks at the built page in the system's contrast colors, which a page test can't turn on.
+import assert from "node:assert/strict"
+import { runChecks } from "./support/chromium.mjs"
+
+const [width, height] = [1280, 720]
+const themes = ["light", "dark"]
+
+// This runs in the page. It gives each pixel of a picture a lightness from 0 to 255, in base64.
+async function lightnessOf(png) {
+  const bitmap = await createImageBitmap(new Blob([Uint8Array.fromBase64(png)]))
+  const context = new OffscreenCanvas(bitmap.width, bitmap.height).getContext("2d")
+  context.drawImage(bitmap, 0, 0)
+  const { data } = context.getImageData(0, 0, bitmap.width, bitmap.height)
+  const lightness = at => 0.3 * data[at] + 0.59 * data[at + 1] + 0.11 * data[at + 2]
+  return Uint8Array.from({ length: data.length / 4 }, (_, at) => lightness(4 * at)).toBase64()
+}
+
+async function openSong(openTab, song) {
+  const tab = await openTab()
+  await tab.send("Emulation.setDeviceMetricsOverride", { width, height, deviceScaleFactor: 1, mobile: false })
+  await tab.load(song)
+  await tab.until(`document.querySelectorAll("#pegs-1 .peg").length === ${song.indexOf(".")}`)
+  return tab
+}
+
+// Returns the lightness at each point, in a contrast theme or else in ordinary colors.
+async function look(tab, theme) {
+  const features = [
+    { name: "forced-colors", value: theme ? "active" : "none" },
+    { name: "prefers-color-scheme", value: theme ?? "light" },
+  ]
+
+  await tab.send("Emulation.setEmulatedMedia", { features })
+  await tab.run("new Promise(requestAnimationFrame)")
+  await tab.until("document.getAnimations().length === 0")
+  const { data } = await tab.send("Page.captureScreenshot")
+  const pixels = Buffer.from(await tab.run(`(${lightnessOf})("${data}")`), "base64")
+  return (x, y) => pixels[Math.floor(y) * width + Math.floor(x)]
+}
+
+// Each has its middle as x and y.
+const boxes = (tab, selector) => tab.run(`
+  [...document.querySelectorAll(${JSON.stringify(selector)})]
+    .map(element => element.getBoundingClientRect().toJSON())
+    .map(box => ({ ...box, x: box.x + box.width / 2, y: box.y + box.height / 2 }))
+`)
+
+const range = (from, to) => Array.from({ length: Math.floor(to - from) }, (_, at) => from + at)
+
+// A difference in lightness that's plain to see.
+const plain = 40
+
+async function aSmallLayoutCanBeRead(openTab) {
+  const tab = await openSong(openTab, "cba.ab.ab")
+  for (const theme of themes) {
+    const at = await look(tab, theme)
+    const [pegs] = await boxes(tab, "#pegs-1")
+    const ground = at(pegs.left + 10, pegs.top + 5)
+    const isDrawn = (x, y) => Math.abs(at(x, y) - ground) > plain
+
+    const [solid, dashed] = (await boxes(tab, ".gate"))
+      .map(gate => range(gate.top + 8, gate.bottom - 8).map(y => isDrawn(gate.x, y)))
+    assert.ok(solid.every(Boolean), `${theme}: the first gate has no solid line`)
+    const dashes = dashed.filter((isOn, y) => isOn && !dashed[y - 1]).length
+    assert.ok(dashes >= 5, `${theme}: the second gate isn't dashed`)
+
+    for (const peg of await boxes(tab, "#peg-C1, #peg-C2")) {
+      assert.ok(Math.abs(at(peg.x, peg.y) - at(peg.x + 6, peg.y)) > plain, `${theme}: no free peg`)
+    }
+
+    const [one, , three] = (await boxes(tab, "#bar-0 .glass")).map(it => at(it.x + 10, it.y + 2))
+    assert.ok(one + plain < three, `${theme}: piece 1 isn't darker than piece 3`)
+
+    const notes = await boxes(tab, ".note")
+    const seen = notes.filter(note => range(note.left, note.right).some(x => isDrawn(x, note.y)))
+    assert.equal(seen.length, 9, `${theme}: some notes can't be seen`)
+
+    const [moved, refrain] = (await boxes(tab, ".legend .dot")).map(dot => at(dot.x, dot.y))
+    assert.ok(Math.abs(moved - refrain) > plain, `${theme}: the legend's marks are the same`)
+  }
+
+  await tab.close()
+}
+
+await runChecks(aSmallLayoutCanBeRead)
