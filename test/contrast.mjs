@@ -3,7 +3,7 @@
 import assert from "node:assert/strict"
 import { runChecks } from "./support/chromium.mjs"
 
-const [width, height] = [1280, 720]
+const [width, height] = [1600, 900]
 const themes = ["light", "dark"]
 
 // This runs in the page. It gives each pixel of a picture a lightness from 0 to 255, in base64.
@@ -83,4 +83,44 @@ async function aSmallLayoutCanBeRead(openTab) {
   await tab.close()
 }
 
-await runChecks(aSmallLayoutCanBeRead)
+// For each picture on the page, how far apart the lightest and darkest are in every small patch.
+async function contrasts(tab, theme) {
+  const at = await look(tab, theme)
+  const found = new Map()
+  for (const selector of [".lane-names", ".lanes", ".staff", ".legend li > *", ".verdict figure svg"]) {
+    found.set(selector, (await boxes(tab, selector)).flatMap(box =>
+      range(0, box.height - 2).flatMap(y => range(0, box.width - 2).map(x => {
+        const patch = range(0, 9).map(n => at(box.left + x + n % 3, box.top + y + Math.floor(n / 3)))
+        return Math.max(...patch) - Math.min(...patch)
+      }))))
+  }
+
+  return found
+}
+
+// Between them, these have every shade, every kind of gate, a picked peg and the sea's tune.
+const scenes = [
+  ["hgecfadb.acbdegfh.aebfcgdh.abcdefgh.cedf.bedg.bcde.bc", "#peg-A4"],
+  ["lkjihgfedcba.albk.cfgj..de", ".remedies > :last-child"],
+  ["cdab.abcd.ab", ".defeat", ".play"],
+]
+
+async function whateverShowsInOrdinaryColorsStillShows(openTab) {
+  for (const [song, ...buttons] of scenes) {
+    const tab = await openSong(openTab, song)
+    for (const button of buttons) await tab.click(button)
+    const ordinary = await contrasts(tab)
+    for (const theme of themes) {
+      for (const [selector, patches] of await contrasts(tab, theme)) {
+        const usual = ordinary.get(selector)
+        assert.ok(usual.some(contrast => contrast > plain), `${selector} shows nothing`)
+        const faded = usual.filter((contrast, at) => contrast > plain && !(patches[at] > contrast / 2))
+        assert.equal(faded.length, 0, `${theme}: ${faded.length} patches of ${selector} fade on ${song}`)
+      }
+    }
+
+    await tab.close()
+  }
+}
+
+await runChecks(whateverShowsInOrdinaryColorsStillShows, aSmallLayoutCanBeRead)
