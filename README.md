@@ -150,6 +150,11 @@ The sea and the suggestions:
   Escape.
 - A suggested gate may add red grains on the way to a layout that sorts.
 
+High contrast:
+
+- With the system's contrast colors on, the board, its legend and the grains keep their own colors
+  and ground, since their shades have meaning. The rest of the page takes the system's.
+
 ## What's proved and what's tested
 
 These rules are **proved**, for every layout and tune. Most are in site/src/rules.
@@ -219,6 +224,8 @@ The rest is **only tested**:
 - That twelve pieces fit 1366 by 768, that the toolbar and the book fit a phone, that the book opens
   at the board's size, that the board's edges are marked, and that gates stand clear of free pegs.
   These are measured in Chromium.
+- That the board can be read in high contrast. test/contrast.mjs compares pictures of it in Chromium's
+  light and dark contrast colors with one in ordinary colors.
 - That the sea doesn't answer while a piece is held. holding.tests tries a key, a mouse and a finger.
 - That the player takes each beat in turn and in time, answers a lucky tune, and stops when the sea's
   tune is mended.

@@ -44,7 +44,9 @@ main {
   gap: 0.5rem 1.5rem;
 }
 
-.controls button[aria-pressed="true"] { background: #0f6b5726; color: var(--primary) }
+@media not (forced-colors: active) {
+  .controls button[aria-pressed="true"] { background: #0f6b5726; color: var(--primary) }
+}
 
 .pool {
   display: flex;

@@ -107,3 +107,10 @@
 
 @keyframes cross { from { translate: -100cqw 0 } }
 @keyframes change-lane { from { transform: translateY(calc(var(--drop) * var(--lane))) } }
+
+/* The board is a picture whose shades have meaning, so in high contrast it keeps them, and the
+   dark water that they show against. Its menus follow the system, as all others do. */
+@media (forced-colors: active) {
+  .board { forced-color-adjust: none; border-radius: 12px; background: var(--pool) }
+  .board :global([role="menu"]) { forced-color-adjust: auto }
+}

@@ -42,3 +42,6 @@
   .pegs:not(.choosing) .taken:hover { background: #ff8f7324 }
   .choosing .taken { cursor: not-allowed }
 }
+
+/* In high contrast every button gets a border, and a grid of them would hide the gates. */
+@media (forced-colors: active) { .peg { border: 0 } }

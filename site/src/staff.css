@@ -21,3 +21,8 @@
 .legend b { color: var(--brass); font-weight: 400 }
 .dot { width: 9px; height: 9px; border: 1.5px solid #8fdcc8; border-radius: 50%; background: #8fdcc8 }
 .dot.refrain { background: none }
+
+/* The legend has to look like the board, which keeps its own colors. */
+@media (forced-colors: active) {
+  .legend { forced-color-adjust: none; padding-inline: 10px; border-radius: 6px; background: var(--pool) }
+}

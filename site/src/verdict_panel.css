@@ -55,6 +55,11 @@ figcaption { margin-top: 0.35rem; color: #5d6a62; font-size: 0.78rem }
 .tally dt { color: #5d6a62; font-size: 0.82rem; font-weight: 400 }
 .tally dd { margin: 0; font: 500 1.3rem var(--font-heading) }
 
+/* Like the board, the grains keep the ground that they and their ring show against. */
+@media (forced-colors: active) {
+  figure svg { forced-color-adjust: none; background: #fbf6ea; box-shadow: 0 0 0 5px #fbf6ea }
+}
+
 @media (min-width: 62.01rem) and (max-height: 51rem) {
   .verdict { gap: 0.6rem }
   figure svg { max-width: 12rem }
