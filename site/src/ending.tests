@@ -1,7 +1,7 @@
 // What follows the last chord, when the song is changed around then.
-import test_tabs { BrowserTab, becomes_true, open_tab, wait }
+import test_tabs { BrowserTab, becomes_true, css, open_tab, wait }
 import ./sound/speaker { Speaker }
-import ./visitor { SilentSpeaker, bar, heard, outcome, pick }
+import ./visitor { SilentSpeaker, bar, finding, heard, outcome, pick }
 
 with test_tabs, Speaker = SilentSpeaker {}
 
@@ -30,4 +30,67 @@ test "the sea doesn't answer a song that's opened while another's clash rings" {
   wait(10s)
   expect heard() == "2 1 3 (2) (1) (3) clash"
   expect tab.is_visible("Play my tune") and bar(tab, 0) == "1 3 2"
+}
+
+type Change =
+  | switch_gate
+  | add_column
+  | remove_column
+  | change_and_undo
+  | more_pieces
+  | fewer_pieces
+  | open_another
+
+fn make(tab: BrowserTab, change: Change) {
+  match change {
+    :switch_gate => pick(tab, ["A1", "B1"])
+    :add_column => pick(tab, ["A2", "B2"])
+    :remove_column => for button in ["Options for column 1", "Remove this column"] {
+      tab.click(button)
+    }
+    :change_and_undo => for button in ["Shuffle", "Undo"] { tab.click(button) }
+    :more_pieces => tab.click("More pieces")
+    :fewer_pieces => tab.click("Fewer pieces")
+    :open_another => tab.visit("/#acbd.bc")
+  }
+}
+
+// Plays up to the middle of a beat. The last note is on beat 9, and the chord rings from 10 to 17.
+fn play_to(tab: BrowserTab, beat: Int) {
+  tab.type("Tempo", "60")
+  tab.click("Play my tune")
+  wait(500ms * beat + 250ms)
+}
+
+fn chords() -> List<Text> {
+  heard().split(' ').list().filter(word => word is "resolution" | "clash").map(word => Text(word))
+}
+
+// None of these changes makes a layout that sorts every tune.
+test "whenever the song changes, the sea answers just a song that was heard to come out sorted" {
+  tab = open_tab(each("/#bacd.", "/#bacd.ab"))
+  play_to(tab, each(3, 9, 10, 17))
+  (had_ended, heard_before) = (not chords().is_empty(), heard())
+  make(tab, each(Change.all))
+  wait(30s)
+  expect tab.is_visible("Play my tune") and finding(tab).starts_with("The sea can defeat it")
+  has_answered = outcome(tab).starts_with("The sea answers")
+  if had_ended {
+    expect heard() == heard_before and not has_answered
+  } else {
+    expect has_answered == (chords().first() == "resolution")
+  }
+}
+
+test "with Repeat on, a song that's changed during its last chord goes round" {
+  tab = open_tab("/#bacd.")
+  tab.click("Repeat")
+  play_to(tab, 10)
+  make(tab, each(Change.switch_gate, :add_column, :open_another))
+  expect becomes_true(20s, () => chords() == ["clash", "resolution"])
+  expect outcome(tab).starts_with("Your tune")
+  tab.click("Repeat")
+  wait(30s)
+  expect chords() == ["clash", "resolution", "clash"]
+    and outcome(tab).starts_with("The sea answers")
 }
