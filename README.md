@@ -46,6 +46,7 @@ These must always hold:
   when you delete it.**
 - **A song that the page calls saved is stored just as it's described, and a failed save never stops
   a later one that has room.**
+- **The sea answers by itself only a song that you've just heard come out sorted.**
 - **The sea never takes the board by itself while you're holding a piece.**
 - **A drag changes no gate outside the column where it began.**
 - **Packing never changes the last bar of any tune.**
@@ -145,6 +146,11 @@ The sea and the suggestions:
 
 - The sea plays a defeat when asked, or after your tune has played through and come out sorted. An
   edit plays no defeat, and nor does Repeat.
+- If the song changes or another is opened once the last chord has sounded, playing just ends, even
+  if you undo that at once. The sea doesn't answer, and a tune of its own that was already on the
+  board stays for as long as it defeats the gates. With Repeat on, playing goes on as usual.
+- An earlier change is heard in the song that's playing. If it skips the last chord, as Fewer pieces
+  can, the sea doesn't answer.
 - If you're holding a piece when the song ends, by keyboard or pointer, the song just ends, and the
   sea doesn't answer that time. A piece that you've clicked is held until you put it down or press
   Escape.
@@ -226,6 +232,8 @@ The rest is **only tested**:
   These are measured in Chromium.
 - That the board can be read in high contrast. test/contrast.mjs compares pictures of it in Chromium's
   light and dark contrast colors with one in ordinary colors.
+- That the sea answers only what was heard to come out sorted. ending.tests changes the song in seven
+  ways, before and during the last chord.
 - That the sea doesn't answer while a piece is held. holding.tests tries a key, a mouse and a finger.
 - That the player takes each beat in turn and in time, answers a lucky tune, and stops when the sea's
   tune is mended.

@@ -59,9 +59,15 @@ pub action play(first_bar: Int) {
   restart if running
 
   Speaker.warm_up()
-  var is_finished = await perform(first_bar)
-  while is_finished and (@is_looping or answer_with_challenge()) { is_finished = await perform(0) }
+  var ending = await perform(first_bar)
+  while ending != :cut_short and (@is_looping or (ending == :heard and answer_with_challenge())) {
+    ending = await perform(0)
+  }
 }
+
+// A song that reaches its end has been `heard` only if its last chord sounded for the song as it
+// now stands. A change can skip that chord, or come after it.
+type Ending = cut_short | unheard | heard
 
 // A tune that came out sorted may only have been lucky, and then the sea answers with one that
 // isn't. But that would take the tune's pieces off the board, so it doesn't while one is held.
@@ -72,19 +78,31 @@ fn answer_with_challenge() -> Bool {
   studio.challenge is not none
 }
 
-// Returns false if it was cut short, because its bar or its challenge has left the board.
-fn perform(first_bar: Int) -> Bool {
+// It's cut short if its bar or its challenge leaves the board, or if the song changes after the
+// last chord and Repeat is off.
+fn perform(first_bar: Int) -> Ending {
   playing = studio.challenge
   var at = Playhead { bar: first_bar }
   var due = seconds_now()
+  var revision_at_chord: Int? = none
   while at.bar < studio.bars.size and studio.challenge == playing {
     @position = at
-    sound(score.sounds_at(studio.bars, at), due)
+    sounds = score.sounds_at(studio.bars, at)
+    if sounds.has(:resolution) or sounds.has(:clash) { revision_at_chord = studio.revision }
+    sound(sounds, due)
     due = await wait_a_beat(due)
-    at = score.beat_after(studio.bars, at) else return studio.challenge == playing
+    if revision_at_chord is some(revision) and revision != studio.revision {
+      if not @is_looping { return :cut_short }
+      revision_at_chord = none
+    }
+
+    at = score.beat_after(studio.bars, at) else {
+      if studio.challenge != playing { return :cut_short }
+      return if revision_at_chord is none { :unheard } else { :heard }
+    }
   }
 
-  false
+  :cut_short
 }
 
 // Each beat is timed from when the last was due, so lateness doesn't add up. But a tab that was

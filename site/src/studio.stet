@@ -26,6 +26,9 @@ live version = Version { work: @work, was_opened: @was_opened }
 
 var history = undo.History<Version>.new(max_steps: 200)
 
+// This goes up whenever the song changes or another is opened, even by Undo.
+pub var revision = 0
+
 pub live song = @showing.song
 pub live work = Work { song: @song, entry: @entry }
 
@@ -111,6 +114,7 @@ fn show(next: Version, is_change: Bool) {
   @showing.set_song(shown.song)
   @entry = shown.entry
   @was_opened = next.was_opened
+  @revision += 1
 
   // The address has a link only where a reload would need one to bring back this song.
   link = song_text.write(shown.song)
