@@ -89,6 +89,8 @@ When the storage is full:
   fits. A song that waited counts as changed when it's stored, just before the one on the board.
 - What other tabs did meanwhile stands. If one changed a song that was waiting, both results are
   kept. If one deleted it, the waiting song is saved anew.
+- If you'd opened a song twice before it had to wait, undoing all the way back to the first time can
+  show it as a separate song. Changing that saves it anew, and loses nothing.
 - What's waiting doesn't outlast a reload, but the address keeps the song that's on the board.
 
 Pegs:
@@ -106,8 +108,8 @@ Mirror:
 - While Mirror is on, placing a gate also places its twin, unless that's already there or has no
   room. Removing a gate also removes its twin, if that's there. The two are one change to the song,
   and only the finished result can set a record.
-- A twin has no room if one of its lanes has another gate in that column, as it does when your own
-  gate is on the middle lane. Then your gate goes in alone, and the hint says which lane was taken.
+- A twin has no room if one of its lanes has another gate in that column, as when your own gate ends
+  on the middle lane. Then your gate goes in alone, and the hint says which lane was taken.
 - The hint names a twin that was placed, was removed or had no room, until the song changes again or
   a peg is pressed or dragged.
 - Moving a gate's end, "Add a gate for me", Pack and the column menus take no notice of Mirror.

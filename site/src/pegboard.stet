@@ -94,12 +94,15 @@ fn drop_spare_click(event: BasicEvent) {
 }
 
 pub view Pegboard(column: Int) {
-  live is_ready_to_drag = @drag.is_lifted and pegs.held?.column == column
+  // A finger that has rested long enough to drag lights up its column too.
+  live is_choosing = pegs.picked?.column == column
+    or pegs.stretch?.anchor.column == column
+    or (@drag.is_lifted and pegs.held?.column == column)
 
   <div
     class="pegs"
     id="pegs-{column + 1}"
-    class.choosing={pegs.picked?.column == column or pegs.stretch?.anchor.column == column or @is_ready_to_drag}
+    class.choosing={@is_choosing}
     on.touchmove={if @drag.is_lifted { event.prevent_default() }}
     on.touchend={drop_spare_click(event)}
   >

@@ -37,6 +37,7 @@ pub fn Collection.apply(edit self, change: Change) {
   } else {
     old @entries
   }
+
   claim @entries == if change.to is some(entry) { [entry] + others } else { others }
 
   // Nothing that was saved meanwhile is lost, and nothing that was deleted comes back.
