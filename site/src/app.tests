@@ -1,6 +1,6 @@
 import test_tabs { css, open_tab, wait }
 import ./sound/speaker { Speaker }
-import ./visitor { SilentSpeaker, bar, gates, pick }
+import ./visitor { SilentSpeaker, bar, gates, pick, use_column_menu }
 
 with test_tabs
 
@@ -40,8 +40,7 @@ test "the page fits a phone, and a long board scrolls to the bar that's playing"
   tab.set_reduced_motion(true)
   expect not tab.overflows_horizontally(css("html"))
   expect tab.bounding_box(css("#bar-6")).x > 390.0
-  tab.click("Options for column 1")
-  tab.click("Play from here")
+  use_column_menu(tab, 1, "Play from here")
   wait(11s)
   box = tab.bounding_box(css(".sounding #bar-6"))
   expect 0.0 < box.x and box.x + box.width < 390.0

@@ -4,7 +4,8 @@ import random
 import test_tabs { BrowserTab, css, open_tab, wait }
 import ./sound/speaker { Speaker }
 import ./visitor {
-  SilentSpeaker, bar, book_row, finding, gates, hint, outcome, pick, stored_records, tally,
+  SilentSpeaker, bar, book_row, finding, gate_count, gates, hint, outcome, pick, stored_records,
+  tally, use_column_menu,
 }
 
 with test_tabs, Speaker = SilentSpeaker {}
@@ -174,13 +175,11 @@ fn change(tab: BrowserTab, edit model: Model, step: Step, is_mirroring: Bool) {
       is_mirroring: is_mirroring,
     )
     :remove_column(at) if at < model.columns.size => {
-      tab.click("Options for column {at + 1}")
-      tab.click("Remove this column")
+      use_column_menu(tab, at + 1, "Remove this column")
       _ = model.columns.remove(at)
     }
     :insert_column(at) if at < model.columns.size => {
-      tab.click("Options for column {at + 1}")
-      tab.click("Insert a column before")
+      use_column_menu(tab, at + 1, "Insert a column before")
       model.columns.insert(at, [])
     }
     :pack => {

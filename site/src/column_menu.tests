@@ -1,23 +1,20 @@
-import test_tabs { css, open_tab, wait }
+import test_tabs { open_tab, wait }
 import ./sound/speaker { Speaker }
-import ./visitor { SilentSpeaker, bar, choose_layout, finding, gates, heard, peg, pick }
+import ./visitor { SilentSpeaker, bar, gates, heard, peg, pick, use_column_menu }
 
 with test_tabs, Speaker = SilentSpeaker {}
 
 test "a column can be inserted and removed" {
   tab = open_tab("/")
-  tab.click("Options for column 4")
-  tab.click("Insert a column before")
+  use_column_menu(tab, 4, "Insert a column before")
   expect gates(tab, 4) == "" and bar(tab, 4) == bar(tab, 3) and gates(tab, 5) == "CE DF"
-  tab.click("Options for column 5")
-  tab.click("Remove this column")
+  use_column_menu(tab, 5, "Remove this column")
   expect gates(tab, 5) == "BE DG" and bar(tab, 7) == ""
 }
 
 test "the song can be played from a column" {
   tab = open_tab("/")
-  tab.click("Options for column 6")
-  tab.click("Play from here")
+  use_column_menu(tab, 6, "Play from here")
   wait(2s)
   expect heard() == "(1) 2 x 3 4 x 5 (6) (7) (8) resolution"
 }

@@ -1,7 +1,9 @@
 // Deleting the saved songs that Layouts offers.
 import test_tabs { BrowserTab, open_blank_tab, open_tab }
 import ./sound/speaker { Speaker }
-import ./visitor { SilentSpeaker, ask_to_delete, bar, gate_count, pick, saved_songs, stored_songs }
+import ./visitor {
+  SilentSpeaker, ask_to_delete, bar, delete, gate_count, pick, saved_songs, stored_songs,
+}
 
 with test_tabs, Speaker = SilentSpeaker {}
 
@@ -18,11 +20,6 @@ fn save_songs(links: [Str]) -> BrowserTab {
 
   tab.visit("/#ba")
   tab
-}
-
-fn delete(tab: BrowserTab, at: Int) {
-  ask_to_delete(tab, at)
-  tab.click("Delete")
 }
 
 test "the page asks before it deletes a song, and leaves the board and the other songs alone" {

@@ -1,7 +1,7 @@
 // What follows the last chord, when the song is changed around then.
-import test_tabs { BrowserTab, becomes_true, css, open_tab, wait }
+import test_tabs { BrowserTab, becomes_true, open_tab, wait }
 import ./sound/speaker { Speaker }
-import ./visitor { SilentSpeaker, bar, finding, heard, outcome, pick }
+import ./visitor { SilentSpeaker, bar, finding, heard, outcome, pick, use_column_menu }
 
 with test_tabs, Speaker = SilentSpeaker {}
 
@@ -45,9 +45,7 @@ fn make(tab: BrowserTab, change: Change) {
   match change {
     :switch_gate => pick(tab, ["A1", "B1"])
     :add_column => pick(tab, ["A2", "B2"])
-    :remove_column => for button in ["Options for column 1", "Remove this column"] {
-      tab.click(button)
-    }
+    :remove_column => use_column_menu(tab, 1, "Remove this column")
     :change_and_undo => for button in ["Shuffle", "Undo"] { tab.click(button) }
     :more_pieces => tab.click("More pieces")
     :fewer_pieces => tab.click("Fewer pieces")

@@ -1,7 +1,8 @@
 import test_tabs { css, open_tab }
 import ./sound/speaker { Speaker }
 import ./visitor {
-  SilentSpeaker, bar, choose_layout, finding, gate_count, pick, saved_songs, stored_songs,
+  SilentSpeaker, bar, choose_layout, finding, gate_count, mended_line, open_and_mend, pick,
+  saved_songs, stored_songs,
 }
 
 with test_tabs, Speaker = SilentSpeaker {}
@@ -20,7 +21,7 @@ test "each ready-made layout sorts every tune, and leaves the tune as it was" {
 test "bare sand has only the tune and the spare column" {
   tab = open_tab("/")
   choose_layout(tab, "Bare sand")
-  expect tab.count(css(".gate")) == 0 and bar(tab, 1) == ""
+  expect gate_count(tab) == 0 and bar(tab, 1) == ""
   expect finding(tab).contains("247 of the 256")
   pick(tab, ["A1", "H1"])
   expect bar(tab, 1) == "2 7 5 3 6 1 4 8"
@@ -36,17 +37,14 @@ test "a storm always leaves something to mend" {
   }
 }
 
-const mended = "Your song 8 7 5 3 6 1 4 2 Saved with 19 gates in 6 columns"
-
 test "looking at layouts costs no work, and leaves nothing behind" {
-  tab = open_tab("/")
-  pick(tab, ["F6", "G6"])
+  tab = open_and_mend()
   for title in ["Ripples", "Slow tide", "Bare sand"] { choose_layout(tab, title) }
   tab.reload()
-  expect gate_count(tab) == 0 and saved_songs(tab) == [mended]
+  expect gate_count(tab) == 0 and saved_songs(tab) == [mended_line]
   pick(tab, ["A1", "B1"])
   other = open_tab("/")
-  expect gate_count(other) == 1 and saved_songs(other) == [mended]
+  expect gate_count(other) == 1 and saved_songs(other) == [mended_line]
 }
 
 test "each of the six choices opens a new song, which a reload still shows" {
@@ -68,8 +66,7 @@ test "each of the six choices opens a new song, which a reload still shows" {
 }
 
 test "Undo returns from a layout to the song that was left" {
-  tab = open_tab("/")
-  pick(tab, ["F6", "G6"])
+  tab = open_and_mend()
   choose_layout(tab, "Bare sand")
   tab.click("Undo")
   pick(tab, ["A1"])

@@ -1,8 +1,8 @@
-import test_tabs { BrowserTab, css, open_blank_tab, open_tab, role, wait }
+import test_tabs { BrowserTab, css, open_tab, role, wait }
 import ./sound/speaker { Speaker }
 import ./visitor {
-  SilentSpeaker, book, drag_and_hold, finding, gate_count, gates, hint, pick, stored_records,
-  stored_songs, tally,
+  SilentSpeaker, book, columns, drag, finding, gate_count, gates, hint, open_touch_screen, pick,
+  stored_records, stored_songs, tally,
 }
 
 with test_tabs, Speaker = SilentSpeaker {}
@@ -13,17 +13,8 @@ fn open_with_mirror(address: Str) -> BrowserTab {
   tab
 }
 
-fn columns(tab: BrowserTab) -> Text {
-  List.filled_by(tab.count(css(".stage:not(.first, .spare)")), at => gates(tab, at + 1)).join(", ")
-}
-
 fn names_no_twin(tab: BrowserTab) -> Bool {
   hint(tab).starts_with("Pick two pegs") and tab.count(css(".hint.refused")) == 0
-}
-
-fn drag(tab: BrowserTab, from: Str, to: Str) {
-  drag_and_hold(tab, from, to)
-  tab.pointer_up()
 }
 
 test "the keyboard flips the switch once for each press, and shortcuts still work from it" {
@@ -36,9 +27,9 @@ test "the keyboard flips the switch once for each press, and shortcuts still wor
   expect tab.is_checked("Mirror")
   pick(tab, ["A1", "B1"])
   tab.press_in("Mirror", key)
-  expect not tab.is_checked("Mirror") and columns(tab) == "AB CD"
+  expect not tab.is_checked("Mirror") and columns(tab) == ["AB CD"]
   tab.press("ctrl+z")
-  expect not tab.is_checked("Mirror") and columns(tab) == ""
+  expect not tab.is_checked("Mirror") and columns(tab) == []
 }
 
 test "switching is no step of Undo, and leaves Redo as it was" {
@@ -55,15 +46,16 @@ test "switching is no step of Undo, and leaves Redo as it was" {
 test "a gate and its twin are one step of Undo and Redo" {
   tab = open_with_mirror("/#dcba")
   pick(tab, ["A1", "B1", "A2", "C2", "B3", "C3"])
-  expect columns(tab) == "AB CD, AC BD, BC" and finding(tab).starts_with("It sorts every tune")
+  expect columns(tab) == ["AB CD", "AC BD", "BC"]
+    and finding(tab).starts_with("It sorts every tune")
   expect book(tab, 4) == "5/3* 5/3*, 2 of 22"
   for left in ["AB CD, AC BD", "AB CD", ""] {
     tab.click("Undo")
-    expect columns(tab) == left
+    expect columns(tab).join(", ") == left
   }
 
   tab.click("Redo")
-  expect columns(tab) == "AB CD"
+  expect columns(tab) == ["AB CD"]
 }
 
 test "a gate that would sort by itself sets the record only with its twin" {
@@ -105,31 +97,31 @@ test "dragging places twins too, and Mirror outlasts a change of song but not a 
   drag(tab, "A1", "B1")
   expect hint(tab) == "Also placed its twin, DE, in column 1."
   drag(tab, "B2", "D2")
-  expect columns(tab) == "AB DE, BD" and names_no_twin(tab)
+  expect columns(tab) == ["AB DE", "BD"] and names_no_twin(tab)
   tab.click("Records")
   tab.click("Start 12 pieces")
   expect tab.is_checked("Mirror")
   pick(tab, ["A1", "I1"])
-  expect columns(tab) == "AI DL"
+  expect columns(tab) == ["AI DL"]
   tab.reload()
-  expect columns(tab) == "AI DL" and not tab.is_checked("Mirror")
+  expect columns(tab) == ["AI DL"] and not tab.is_checked("Mirror")
 }
 
 test "the switch changes no song, and a twin in another column stays" {
   tab = open_with_mirror("/#fedcba.abcd.ef")
-  expect columns(tab) == "AB CD, EF" and tab.stored_keys(:local) == []
+  expect columns(tab) == ["AB CD", "EF"] and tab.stored_keys(:local) == []
   pick(tab, ["A1"])
-  expect columns(tab) == "CD, EF" and names_no_twin(tab)
+  expect columns(tab) == ["CD", "EF"] and names_no_twin(tab)
   tab.click("Mirror")
   tab.click("Undo")
-  expect columns(tab) == "AB CD, EF" and not tab.is_checked("Mirror")
+  expect columns(tab) == ["AB CD", "EF"] and not tab.is_checked("Mirror")
 }
 
 test "moving a gate's end, and a suggested gate, take no notice of Mirror" {
   set_time_limit(120s)
   tab = open_with_mirror("/#fedcba.abef")
   drag(tab, "B1", "C1")
-  expect columns(tab) == "AC EF"
+  expect columns(tab) == ["AC EF"]
   tab.click("Add a gate for me")
   expect gate_count(tab) == 3
 }
@@ -138,18 +130,18 @@ test "a moved gate gets no twin, even where one has room" {
   set_time_limit(120s)
   tab = open_with_mirror("/#fedcba.ab")
   drag(tab, "B1", "C1")
-  expect columns(tab) == "AC"
+  expect columns(tab) == ["AC"]
 }
 
 test "a gate whose twin has no room is placed alone, and the hint says why" {
   tab = open_with_mirror("/#edcba.bd")
   pick(tab, ["A2", "C2"])
-  expect columns(tab) == "BD, AC"
+  expect columns(tab) == ["BD", "AC"]
   expect hint(tab) == "Placed without its twin, CE, since lane C already has a gate in column 2."
   tab.visit("/#fedcba.ce")
   expect names_no_twin(tab)
   pick(tab, ["A1", "B1"])
-  expect columns(tab) == "AB CE" and tab.count(css(".hint.refused")) == 1
+  expect columns(tab) == ["AB CE"] and tab.count(css(".hint.refused")) == 1
   expect hint(tab) == "Placed without its twin, EF, since lane E already has a gate in column 1."
 }
 
@@ -170,16 +162,14 @@ test "the hint names a twin until the song changes or a peg is pressed, and then
 test "a gate that's refused brings no twin, and can still be finished" {
   tab = open_with_mirror("/#hgfedcba.bd")
   pick(tab, ["A1", "B1"])
-  expect columns(tab) == "BD" and hint(tab).starts_with("Lane B already has a gate")
+  expect columns(tab) == ["BD"] and hint(tab).starts_with("Lane B already has a gate")
   pick(tab, ["C1"])
-  expect columns(tab) == "AC BD FH"
+  expect columns(tab) == ["AC BD FH"]
 }
 
 test "on a phone, the switch is in view and the toolbar still has two rows" {
   set_time_limit(120s)
-  tab = open_blank_tab()
-  tab.add_touch_screen()
-  tab.visit("/#lkjihgfedcba")
+  tab = open_touch_screen("/#lkjihgfedcba")
   for width in [360, 390, 412] {
     tab.resize(width, 800)
     expect not tab.overflows_horizontally(css("html, .toolbar"))

@@ -1,6 +1,6 @@
 import test_tabs { css, open_tab, wait }
 import ./sound/speaker { Speaker }
-import ./visitor { SilentSpeaker, bar, drag_and_hold, gates, hint, peg, pick }
+import ./visitor { SilentSpeaker, bar, drag, drag_and_hold, gates, hint, peg, pick, picked_count }
 
 with test_tabs, Speaker = SilentSpeaker {}
 
@@ -44,7 +44,7 @@ test "a half-placed gate is dropped by Escape, by its own peg or by a peg in ano
 
   pick(tab, ["G6"])
   expect gates(tab, 6) == "BC DE" and gates(tab, 5) == "BE DG"
-  expect tab.count(css(".peg[aria-pressed=true]")) == 1
+  expect picked_count(tab) == 1
 }
 
 test "a gate in the spare column adds a bar, and another spare column" {
@@ -82,8 +82,7 @@ test "the keyboard can place a gate, and stops at the board's edges" {
 
 test "a mouse can place a gate and remove one, even just after a drag" {
   tab = open_tab("/")
-  drag_and_hold(tab, "A6", "H6")
-  tab.pointer_up()
+  drag(tab, "A6", "H6")
   for name in ["F6", "G6", "B6", "A5", "C4"] { tab.click(peg(name)) }
   expect gates(tab, 6) == "AH DE FG" and gates(tab, 4) == "DF"
   expect hint(tab).starts_with("Pick two pegs")
@@ -100,11 +99,9 @@ test "dragging between pegs shows the gate, and then places it" {
 
 test "dragging a gate's end moves it in one step, unless the lane is taken" {
   tab = open_tab("/")
-  drag_and_hold(tab, "E6", "C6")
-  tab.pointer_up()
+  drag(tab, "E6", "C6")
   expect gates(tab, 6) == "BC DE" and hint(tab).starts_with("Lane C already has a gate")
-  drag_and_hold(tab, "E6", "A6")
-  tab.pointer_up()
+  drag(tab, "E6", "A6")
   expect gates(tab, 6) == "AD BC"
   tab.click("Undo")
   expect gates(tab, 6) == "BC DE" and tab.is_disabled("Undo")

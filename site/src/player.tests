@@ -1,5 +1,5 @@
 import test_tabs { BrowserTab, css, open_tab, wait }
-import ./visitor { SilentSpeaker, heard, pick }
+import ./visitor { SilentSpeaker, heard, open_and_mend, pick }
 
 with test_tabs, Speaker = SilentSpeaker {}
 
@@ -79,8 +79,7 @@ test "the song ends quietly if the bar that's playing is taken away" {
 }
 
 test "a new gate clicks, and a piece rings when it's touched" {
-  tab = open_tab("/")
-  pick(tab, ["F6", "G6"])
+  tab = open_and_mend()
   tab.click(css("#bar-1 li:first-child .glass"))
   expect heard() == "x 5"
 }

@@ -1,22 +1,10 @@
 // What a press of a finger or a mouse does to the pegs. These run in Chromium.
 import random
-import test_tabs { BrowserTab, css, open_blank_tab, open_tab, wait }
+import test_tabs { BrowserTab, css, open_tab, wait }
 import ./sound/speaker { Speaker }
-import ./visitor { SilentSpeaker, gates, hint, peg, pick }
+import ./visitor { SilentSpeaker, columns, gates, hint, open_touch_screen, peg, pick, picked_count }
 
 with test_tabs, Speaker = SilentSpeaker {}
-
-fn open_tablet(address: Str) -> BrowserTab {
-  tab = open_blank_tab()
-  tab.add_touch_screen()
-  tab.resize(1024, 768)
-  tab.visit(address)
-  tab
-}
-
-fn columns(tab: BrowserTab, count: Int) -> List<Text> {
-  List.filled_by(count, at => gates(tab, at + 1))
-}
 
 fn rest_on(tab: BrowserTab, name: Str, finger: Int = 1) {
   tab.finger_down(peg(name), 20.0, 20.0, finger: finger)
@@ -25,15 +13,15 @@ fn rest_on(tab: BrowserTab, name: Str, finger: Int = 1) {
 
 test "a drag finishes as if it were alone, though a second finger rests on another column" {
   set_time_limit(120s)
-  tab = open_tablet("/")
-  var expected = columns(tab, 7)
+  tab = open_touch_screen("/")
+  var expected = columns(tab)
   rest_on(tab, "A4")
   tab.finger_move(peg("G4"), 20.0, 20.0)
   rest_on(tab, "D6", finger: 2)
   tab.finger_move(peg("G4"), 22.0, 20.0)
   for finger in each([1, 2], [2, 1]) { tab.finger_up(finger: finger) }
   expected[3] = "AG CE DF"
-  expect columns(tab, 7) == expected and expected[5] == "BC DE"
+  expect columns(tab) == expected and expected[5] == "BC DE"
 
   rest_on(tab, "F6")
   tab.finger_move(peg("H6"), 20.0, 20.0)
@@ -68,8 +56,8 @@ test "whatever a second pointer does, a drag does what it would alone, and only 
   set_time_limit(120s)
   how = each(Meddling.all)
   var dice = random.new(Int(how))
-  tab = open_tablet("/#fedcba.ab.cf.be")
-  before = columns(tab, 4)
+  tab = open_touch_screen("/#fedcba.ab.cf.be")
+  before = columns(tab)
   for _ in 0..6 {
     (column, other) = (1 + dice.below(4), 1 + dice.below(4))
     (from, to) = (any_peg(edit dice, column), any_peg(edit dice, column))
@@ -86,21 +74,22 @@ test "whatever a second pointer does, a drag does what it would alone, and only 
         if finger == 1 or is_second_down { tab.finger_up(finger: finger) }
       }
 
-      results.push(columns(tab, 4))
+      results.push(columns(tab))
       tab.press("escape")
-      if columns(tab, 4) != before { tab.press("ctrl+z") }
+      if columns(tab) != before { tab.press("ctrl+z") }
     }
 
-    for at, held in results[1] { expect at + 1 == column or held == before[at] }
+    for at in 0..4 {
+      expect at + 1 == column or results[1].get(at) == before.get(at)
+    }
+
     expect results[1] == results[0]
   }
 }
 
-fn picked_count(tab: BrowserTab) -> Int { tab.count(css(".peg[aria-pressed=true]")) }
-
 test "a slow tap, or a click that slips, places a gate in one step of Undo" {
   set_time_limit(120s)
-  tab = open_tablet("/#dcba")
+  tab = open_touch_screen("/#dcba")
   pick(tab, ["A1"])
   if each(some(350ms), some(600ms), none) is some(time) {
     tab.finger_down(peg("C1"), 20.0, 20.0)
@@ -120,7 +109,7 @@ test "a slow tap, or a click that slips, places a gate in one step of Undo" {
 
 test "a slow tap on a gate's end removes it, but a drag that goes away and comes back doesn't" {
   set_time_limit(120s)
-  tab = open_tablet("/#dcba.ab")
+  tab = open_touch_screen("/#dcba.ab")
   tab.finger_down(peg("A1"), 20.0, 20.0)
   wait(600ms)
   is_dragged = each(false, true)
@@ -148,14 +137,15 @@ fn Pointer.lift(self, tab: BrowserTab) {
   if self == :finger { tab.finger_up() } else { tab.pointer_up() }
 }
 
-fn board(tab: BrowserTab) -> Text { "{columns(tab, 3).join(", ")}. {hint(tab)}" }
+fn board(tab: BrowserTab) -> Text { "{columns(tab).join(", ")}. {hint(tab)}" }
 
 // The second tab takes the same picks by keyboard. No slip goes far enough to scroll the page.
 test "a press that stays on its peg picks it once, however long it lasts and wherever it slips" {
   set_time_limit(120s)
   (pointer, seed) = (each(Pointer.all), each(0..2))
   var dice = random.new(seed)
-  (tab, by_keys) = (open_tablet("/#fedcba.ab.cf"), open_tab("/#fedcba.ab.cf", browser: "other"))
+  (tab, by_keys) =
+    (open_touch_screen("/#fedcba.ab.cf"), open_tab("/#fedcba.ab.cf", browser: "other"))
   for _ in 0..16 {
     name = any_peg(edit dice, 1 + dice.below(5) / 4)
     pointer.press(tab, name)
@@ -181,7 +171,7 @@ type Abandoning = comes_back | comes_back_sideways | escapes | is_interrupted | 
 test "a press that comes back from another peg, is cancelled or scrolls the page changes no gate" {
   set_time_limit(120s)
   pointer = each(Pointer.all)
-  tab = open_tablet("/#fedcba.ab.cf")
+  tab = open_touch_screen("/#fedcba.ab.cf")
   for how in Abandoning.all {
     if pointer == :mouse and how is :is_interrupted | :scrolls { continue }
 
@@ -202,7 +192,7 @@ test "a press that comes back from another peg, is cancelled or scrolls the page
       }
 
       if how != :is_interrupted { pointer.lift(tab) }
-      expect columns(tab, 3) == ["AB", "CF", ""]
+      expect columns(tab) == ["AB", "CF"]
       tab.press("escape")
     }
   }

@@ -1,8 +1,9 @@
 import test_tabs { BrowserTab, css, open_blank_tab, open_tab, wait }
 import ./sound/speaker { Speaker }
 import ./visitor {
-  SilentSpeaker, ask_to_delete, bar, book, book_row, choose_layout, gate_count, gates, open_record,
-  outcome, pick, saved_songs, stored_songs, tally,
+  SilentSpeaker, bar, book, book_row, choose_layout, delete, gate_count, gates, mended_line,
+  open_and_mend, open_and_solve, open_record, open_touch_screen, outcome, pick, saved_songs,
+  stored_songs, tally,
 }
 
 with test_tabs, Speaker = SilentSpeaker {}
@@ -58,8 +59,7 @@ test "a size's two records can be different layouts" {
 }
 
 test "if both counts tie, the old record stays with its tune, and nothing is announced" {
-  tab = open_tab("/#cdab.abcd.acbd.ad")
-  pick(tab, ["B3", "C3"])
+  tab = open_and_solve(link: "cdab.abcd.acbd.ad")
   expect book(tab, 4) == "6/3 6/3*, 1 of 22"
   pick(tab, ["A3"])
   expect book(tab, 4) == "5/3* 5/3*, 2 of 22" and tab.screen().contains("You set")
@@ -75,8 +75,7 @@ test "a record outlasts its song, and opens as a new one that's saved only once 
   tab = open_tab("/#cba.ab.bc")
   pick(tab, ["A3", "B3", "A1"])
   tab.visit("/#ba")
-  ask_to_delete(tab, 0)
-  tab.click("Delete")
+  delete(tab, 0)
   expect book(tab, 3) == "3/3* 3/3*, 2 of 22"
   open_record(tab, 3, each("gates", "columns"))
   expect bar(tab, 0) == "3 2 1" and [1, 2, 3].map(at => gates(tab, at)) == ["AB", "BC", "AB"]
@@ -101,8 +100,7 @@ test "opening a record that the board matches changes nothing, in whatever order
 }
 
 test "a record that's identical to a saved song is a new song, until a reload" {
-  tab = open_tab("/#cdab.abcd.acbd")
-  pick(tab, ["B3", "C3"])
+  tab = open_and_solve()
   tab.visit("/#ba")
   open_record(tab, 4, "gates")
   is_reloaded = each(false, true)
@@ -112,8 +110,7 @@ test "a record that's identical to a saved song is a new song, until a reload" {
 }
 
 test "the keyboard alone can start a size, and Undo returns to the song that was left" {
-  tab = open_tab("/")
-  pick(tab, ["F6", "G6"])
+  tab = open_and_mend()
   tab.press_in("Records", "enter")
   for _ in 0..10 {
     if not tab.is_focused("Start 5 pieces") { tab.press("tab") }
@@ -122,7 +119,7 @@ test "the keyboard alone can start a size, and Undo returns to the song that was
   tab.press("enter")
   expect bar(tab, 0) == "5 4 3 2 1" and tally(tab) == "0/0 against 9/5"
   expect tab.is_focused("Records") and book(tab, 8) == "19/6* 19/6*, 2 of 22"
-  expect saved_songs(tab) == ["Your song {first_tune} Saved with 19 gates in 6 columns"]
+  expect saved_songs(tab) == [mended_line]
   tab.press("ctrl+z")
   expect bar(tab, 0) == first_tune and tally(tab) == "19/6 against 19/6"
   expect saved_songs(tab) == [] and book(tab, 8) == "19/6* 19/6*, 2 of 22"
@@ -229,10 +226,7 @@ test "on a phone, the book opens at the record that's just been set, with its he
 
 test "the book opens at the first size or the last, however a phone is held" {
   set_time_limit(120s)
-  tab = open_blank_tab()
-  tab.add_touch_screen()
-  tab.visit("/#lkjihgfedcba")
-  tab.resize(360, 740)
+  tab = open_touch_screen("/#lkjihgfedcba", width: 360, height: 740)
   choose_layout(tab, "Worn smooth")
   pick(tab, ["A10", "B10"])
   tab.tap("Records")

@@ -1,11 +1,13 @@
 // Setting records, and storing them.
-import test_tabs { BrowserTab, css, open_tab, wait }
+import test_tabs { BrowserTab, open_tab, wait }
 import ./sound/speaker { Speaker }
-import ./visitor { SilentSpeaker, choose_layout, finding, outcome, peg, pick, stored_records }
+import ./visitor {
+  SilentSpeaker, choose_layout, drag_and_hold, finding, open_and_solve, outcome, peg, pick,
+  solved_song, stored_records, use_column_menu,
+}
 
 with test_tabs, Speaker = SilentSpeaker {}
 
-const solved = "cdab.abcd.acbd.bc"
 const both_set = "You set both your records with 4 pieces: 5 gates in 3 columns."
 
 fn has_no_record(tab: BrowserTab) -> Bool {
@@ -13,17 +15,12 @@ fn has_no_record(tab: BrowserTab) -> Bool {
     and not tab.screen().contains("You set")
 }
 
-fn use_column_menu(tab: BrowserTab, column: Int, item: Str) {
-  tab.click("Options for column {column}")
-  tab.click(item)
-}
-
 test "a record is announced without stopping the song or moving the focus" {
   tab = open_tab("/#cdab.abcd.acbd")
   tab.click("Play my tune")
   pick(tab, ["B3", "C3"])
   wait(500ms)
-  expect stored_records(tab, 4) == [solved, solved] and tab.is_visible(both_set)
+  expect stored_records(tab, 4) == [solved_song, solved_song] and tab.is_visible(both_set)
   expect tab.is_visible("Stop") and tab.is_focused(peg("C3"))
 }
 
@@ -50,17 +47,16 @@ test "moving a gate sets a record, but putting it back where it was doesn't" {
   tab = open_tab("/#cdab.abcd.acbd.bc.ab")
   for lane in ["B4", "D4"] {
     expect has_no_record(tab)
-    tab.point_at(peg("B4"), 20.0, 20.0)
-    tab.pointer_down()
-    for over in ["C4", lane] { tab.point_at(peg(over), 20.0, 20.0) }
+    drag_and_hold(tab, "B4", "C4")
+    tab.point_at(peg(lane), 20.0, 20.0)
     tab.pointer_up()
   }
 
-  expect stored_records(tab, 4) == ["{solved}.ad", "{solved}.ad"]
+  expect stored_records(tab, 4) == ["{solved_song}.ad", "{solved_song}.ad"]
 }
 
 test "an edit that leaves some tune unsorted sets no record, and nor does one that's refused" {
-  tab = open_tab("/#{solved}")
+  tab = open_tab("/#{solved_song}")
   pick(tab, ["A3", "B3"])
   tab.press("escape")
   tab.press_in("Pack", "enter")
@@ -87,14 +83,14 @@ test "a record keeps one's own tune, though the sea's was on the board" {
   expect outcome(tab).starts_with("The sea answers")
   pick(tab, ["B3", "C3"])
   tab.click("Shuffle")
-  expect stored_records(tab, 4) == [solved, solved]
+  expect stored_records(tab, 4) == [solved_song, solved_song]
 }
 
 test "a tab that wasn't told of a better record doesn't replace it" {
   tab = open_tab("/#cdab.abcd.acbd.ad")
-  tab.store(:local, "record/4/gates", solved, is_heard: false)
+  tab.store(:local, "record/4/gates", solved_song, is_heard: false)
   pick(tab, ["B3", "C3"])
-  expect stored_records(tab, 4) == [solved, "cdab.abcd.acbd.adbc"]
+  expect stored_records(tab, 4) == [solved_song, "cdab.abcd.acbd.adbc"]
   expect tab.is_visible(
     "You set your record for fewest columns with 4 pieces: 6 gates in 3 columns."
   )
@@ -102,15 +98,14 @@ test "a tab that wasn't told of a better record doesn't replace it" {
 
 test "a record that's damaged, doesn't sort or is for another size is replaced, and no other" {
   tab = open_tab("/#cdab.abcd.acbd.ad")
-  tab.store(:local, "record/4/gates", solved)
+  tab.store(:local, "record/4/gates", solved_song)
   tab.store(:local, "record/4/columns", each("\{", "", "cdab.abcd", "ba.ab"))
   pick(tab, ["B3", "C3"])
-  expect stored_records(tab, 4) == [solved, "cdab.abcd.acbd.adbc"]
+  expect stored_records(tab, 4) == [solved_song, "cdab.abcd.acbd.adbc"]
 }
 
 test "if a record can't be stored the page says so, the old one stays, and a later one is stored" {
-  tab = open_tab("/#cdab.abcd.acbd.ad")
-  pick(tab, ["B3", "C3"])
+  tab = open_and_solve(link: "cdab.abcd.acbd.ad")
   tab.set_storage_full(true)
   pick(tab, ["A3"])
   expect tab.is_visible(
@@ -121,5 +116,5 @@ test "if a record can't be stored the page says so, the old one stays, and a lat
   tab.set_storage_full(false)
   tab.click("Undo")
   pick(tab, ["A3"])
-  expect stored_records(tab, 4) == [solved, solved] and tab.is_visible(both_set)
+  expect stored_records(tab, 4) == [solved_song, solved_song] and tab.is_visible(both_set)
 }

@@ -1,33 +1,24 @@
-import test_tabs { BrowserTab, css, open_blank_tab, open_tab, role }
+import test_tabs { open_blank_tab, open_tab, role }
 import ./sound/speaker { Speaker }
 import ./visitor {
-  SilentSpeaker, bar, choose_layout, gate_count, gates, is_stored, pick, saved_songs, stored_songs,
+  SilentSpeaker, bar, choose_layout, gate_count, gates, is_stored, mended_line, mended_song,
+  open_and_mend, open_and_solve, pick, saved_songs, solved_line, stored_songs,
 }
 
 with test_tabs, Speaker = SilentSpeaker {}
-
-// This is the first song, once the gate FG has mended it.
-const mended = "hgecfadb.acbdegfh.aebfcgdh.abcdefgh.cedf.bedg.bcdefg"
-
-fn open_and_mend() -> BrowserTab {
-  tab = open_tab("/")
-  pick(tab, ["F6", "G6"])
-  expect is_stored(tab, mended)
-  tab
-}
 
 test "changing a friend's song doesn't lose one's own" {
   open_and_mend().close()
   tab = open_tab("/#cdab.abcd")
   pick(tab, ["B2", "C2"])
-  expect is_stored(tab, "cdab.abcd.bc") and is_stored(tab, mended)
+  expect is_stored(tab, "cdab.abcd.bc") and is_stored(tab, mended_song)
 }
 
 test "a tab that was left open doesn't save over the work of another" {
   left_open = open_tab("/")
   open_and_mend().close()
   left_open.click("Shuffle")
-  expect is_stored(left_open, mended)
+  expect is_stored(left_open, mended_song)
 }
 
 test "going between links with Undo and Redo doesn't replace one's own song" {
@@ -36,7 +27,7 @@ test "going between links with Undo and Redo doesn't replace one's own song" {
   tab.visit("/#bac.ab")
   for button in each(["Undo"][..], ["Undo", "Undo", "Redo"][..]) { tab.click(button) }
   expect bar(tab, 0) == "3 4 1 2"
-  expect is_stored(tab, mended) and bar(open_tab("/"), 0) == "8 7 5 3 6 1 4 2"
+  expect is_stored(tab, mended_song) and bar(open_tab("/"), 0) == "8 7 5 3 6 1 4 2"
 }
 
 const still_saved = "Your other song is still saved. It’s under Layouts."
@@ -48,7 +39,7 @@ test "one's own song can be taken up again after a friend's, and is then changed
   expect tab.is_visible(still_saved)
   tab.reload()
   expect bar(tab, 0) == "3 4 1 2"
-  expect saved_songs(tab) == ["Your song 8 7 5 3 6 1 4 2 Saved with 19 gates in 6 columns"]
+  expect saved_songs(tab) == [mended_line]
   choose_layout(tab, "Your song 8 7 5 3 6 1 4 2")
   tab.reload()
   expect gates(tab, 6) == "BC DE FG"
@@ -76,31 +67,23 @@ test "when the storage is full, the saved song stays, and the address keeps the 
   pick(tab, ["B2", "C2"])
   expect tab.is_visible(role(:alert))
   tab.reload()
-  expect gates(tab, 2) == "BC" and is_stored(tab, mended)
-}
-
-const solved = "Your song 3 4 1 2 Saved with 5 gates in 3 columns"
-
-fn open_and_solve() -> BrowserTab {
-  tab = open_tab("/#cdab.abcd.acbd")
-  pick(tab, ["B3", "C3"])
-  tab
+  expect gates(tab, 2) == "BC" and is_stored(tab, mended_song)
 }
 
 test "Undo in one song leaves another that was identical" {
   open_and_solve().close()
   tab = open_and_solve()
   tab.click("Undo")
-  expect gate_count(tab) == 4 and saved_songs(tab) == [solved]
+  expect gate_count(tab) == 4 and saved_songs(tab) == [solved_line]
   tab.reload()
-  expect gate_count(tab) == 4 and saved_songs(tab) == [solved]
+  expect gate_count(tab) == 4 and saved_songs(tab) == [solved_line]
 }
 
 test "a further gate in one song leaves another that was identical" {
   open_and_solve().close()
   tab = open_and_solve()
   pick(tab, ["A4", "B4"])
-  expect gate_count(tab) == 6 and saved_songs(tab) == [solved]
+  expect gate_count(tab) == 6 and saved_songs(tab) == [solved_line]
 }
 
 test "a link opens the saved song that it matches, or the one changed last if several do" {
@@ -132,7 +115,7 @@ test "two tabs that change one song in different ways keep both results" {
   expect saved_songs(tab) == ["Your song 8 7 5 3 6 1 4 2 Saved with 20 gates in 7 columns"]
   second.click("Undo")
   first.click("Undo")
-  expect stored_songs(tab) == [mended, mended]
+  expect stored_songs(tab) == [mended_song, mended_song]
 }
 
 test "songs that were saved without ids open in the same order, and are changed in their places" {

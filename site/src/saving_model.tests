@@ -4,7 +4,7 @@ import random
 import test_tabs { BrowserTab, css, open_tab }
 import ./sound/speaker { Speaker }
 import ./visitor {
-  SilentSpeaker, ask_to_delete, bar, choose_layout, dismiss_warning, gates, is_warned, pick,
+  SilentSpeaker, bar, choose_layout, column_count, delete, dismiss_warning, gates, is_warned, pick,
   saved_songs, stored_songs,
 }
 
@@ -30,8 +30,6 @@ type Step =
   | reload
   | set_full(Bool)
 
-fn column_count(tab: BrowserTab) -> Int { tab.count(css(".stage:not(.first):not(.spare)")) }
-
 // The song on the board, as a link would have it. No column in these tests has two gates.
 fn song_on(tab: BrowserTab) -> Text {
   var text = ""
@@ -56,10 +54,7 @@ fn press(tab: BrowserTab, step: Step) {
       tab.click("Layouts")
       tab.click(css(".saved:nth-child({at + 1} of .saved) .choice"))
     }
-    :delete(at) => {
-      ask_to_delete(tab, at)
-      tab.click("Delete")
-    }
+    :delete(at) => delete(tab, at)
     :copy_link => tab.click("Copy link")
     :undo => if tab.is_enabled("Undo") { tab.click("Undo") }
     :redo => if tab.is_enabled("Redo") { tab.click("Redo") }

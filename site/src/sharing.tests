@@ -1,6 +1,6 @@
 import test_tabs { open_tab }
 import ./sound/speaker { Speaker }
-import ./visitor { SilentSpeaker, bar, gates, pick }
+import ./visitor { SilentSpeaker, bar, gates, open_and_mend, pick }
 
 with test_tabs, Speaker = SilentSpeaker {}
 
@@ -15,8 +15,7 @@ test "the song is still there after a reload" {
 }
 
 test "a change that's redone is saved again" {
-  tab = open_tab("/")
-  pick(tab, ["F6", "G6"])
+  tab = open_and_mend()
   tab.click("Undo")
   tab.click("Redo")
   tab.reload()
@@ -55,8 +54,7 @@ test "the page says that a link has this tune just when a friend would see the s
 }
 
 test "looking at a link doesn't lose one's own song" {
-  tab = open_tab("/")
-  pick(tab, ["F6", "G6"])
+  tab = open_and_mend()
   visit = open_tab(four_lanes)
   expect bar(visit, 0) == "3 4 1 2" and gates(visit, 2) == "AC BD"
   expect gates(open_tab("/"), 6) == "BC DE FG"
@@ -65,8 +63,7 @@ test "looking at a link doesn't lose one's own song" {
 }
 
 test "the browser's Back leaves a link for one's own song, and Forward returns to it" {
-  tab = open_tab("/")
-  pick(tab, ["F6", "G6"])
+  tab = open_and_mend()
   tab.visit(four_lanes)
   tab.back()
   expect gates(tab, 6) == "BC DE FG"

@@ -1,4 +1,4 @@
-import test_tabs { css, open_tab }
+import test_tabs { open_tab }
 import ./sound/speaker { Speaker }
 import ./visitor { SilentSpeaker, bar, finding, gates, outcome, stored_songs, tally }
 

@@ -1,9 +1,17 @@
 // Helpers that the page tests share.
 import json { Json }
-import test_tabs { BrowserTab, css, role }
+import test_tabs { BrowserTab, css, open_blank_tab, open_tab, role }
 import ./sound/score { Sound }
 import ./sound/speaker { Speaker }
 import ./sound/voices { Scale }
+
+pub fn open_touch_screen(address: Str, width: Int = 1024, height: Int = 768) -> BrowserTab {
+  tab = open_blank_tab()
+  tab.add_touch_screen()
+  tab.resize(width, height)
+  tab.visit(address)
+  tab
+}
 
 // The pieces of a bar, from the bottom lane up.
 pub fn bar(tab: BrowserTab, at: Int) -> Text {
@@ -26,6 +34,20 @@ pub fn gates(tab: BrowserTab, column: Int, kind: Str = ".gate") -> Text {
 
 pub fn gate_count(tab: BrowserTab) -> Int { tab.count(css(".gate")) }
 
+pub fn column_count(tab: BrowserTab) -> Int { tab.count(css(".stage:not(.first, .spare)")) }
+
+// The gates of each column. New isn't one of them, and must have no gate drawn in it.
+pub fn columns(tab: BrowserTab) -> List<Text> {
+  count = column_count(tab)
+  expect gates(tab, count + 1) == ""
+  List.filled_by(count, at => gates(tab, at + 1))
+}
+
+pub fn use_column_menu(tab: BrowserTab, column: Int, item: Str) {
+  tab.click("Options for column {column}")
+  tab.click(item)
+}
+
 // A peg is named by its lane and its column, as in "F6".
 pub fn peg(name: Str) -> Text { css("#peg-{name}") }
 
@@ -34,10 +56,17 @@ pub fn pick(tab: BrowserTab, names: [Str]) {
   for name in names { tab.press_in(peg(name), "enter") }
 }
 
+pub fn picked_count(tab: BrowserTab) -> Int { tab.count(css(".peg[aria-pressed=true]")) }
+
 pub fn drag_and_hold(tab: BrowserTab, from: Str, to: Str) {
   tab.point_at(peg(from), 20.0, 20.0)
   tab.pointer_down()
   tab.point_at(peg(to), 20.0, 20.0)
+}
+
+pub fn drag(tab: BrowserTab, from: Str, to: Str) {
+  drag_and_hold(tab, from, to)
+  tab.pointer_up()
 }
 
 pub fn hint(tab: BrowserTab) -> Text { tab.texts(css(".hint")).join("") }
@@ -147,4 +176,31 @@ pub fn open_record(tab: BrowserTab, lanes: Int, measure: Str) {
 pub fn ask_to_delete(tab: BrowserTab, at: Int) {
   tab.click("Layouts")
   tab.click(css(".saved:nth-child({at + 1} of .saved) .delete"))
+}
+
+pub fn delete(tab: BrowserTab, at: Int) {
+  ask_to_delete(tab, at)
+  tab.click("Delete")
+}
+
+// The first song once the gate FG has mended it, as it's stored and as Layouts offers it.
+pub const mended_song = "hgecfadb.acbdegfh.aebfcgdh.abcdefgh.cedf.bedg.bcdefg"
+pub const mended_line = "Your song 8 7 5 3 6 1 4 2 Saved with 19 gates in 6 columns"
+
+pub fn open_and_mend() -> BrowserTab {
+  tab = open_tab("/")
+  pick(tab, ["F6", "G6"])
+  expect is_stored(tab, mended_song)
+  tab
+}
+
+// The song that `open_and_solve` makes of its usual link, in the same two forms.
+pub const solved_song = "cdab.abcd.acbd.bc"
+pub const solved_line = "Your song 3 4 1 2 Saved with 5 gates in 3 columns"
+
+// Opens a song of four pieces that only lacks BC in column 3, and places that gate.
+pub fn open_and_solve(link: Str = "cdab.abcd.acbd") -> BrowserTab {
+  tab = open_tab("/#{link}")
+  pick(tab, ["B3", "C3"])
+  tab
 }

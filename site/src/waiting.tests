@@ -2,7 +2,7 @@
 import test_tabs { BrowserTab, open_tab }
 import ./sound/speaker { Speaker }
 import ./visitor {
-  SilentSpeaker, ask_to_delete, choose_layout, dismiss_warning, gates, is_warned, pick, saved_songs,
+  SilentSpeaker, choose_layout, delete, dismiss_warning, gates, is_warned, pick, saved_songs,
   stored_songs,
 }
 
@@ -49,8 +49,7 @@ test "a song that another tab deletes stays deleted when the waiting one is stor
   other.visit("/#ba")
   tab = fail_to_save()
   tab.set_storage_full(false)
-  ask_to_delete(other, 1)
-  other.click("Delete")
+  delete(other, 1)
   pick(tab, ["A2", "C2"])
   expect stored_songs(tab) == ["dcba.abcd.ac"] and saved_songs(tab) == []
   expect saved_songs(other) == ["Your song 4 3 2 1 Saved with 3 gates in 2 columns"]
@@ -87,8 +86,7 @@ test "a waiting song can be deleted, and takes its stored self with it once ther
   tab.visit("/#cba")
   is_still_full = each(true, false)
   tab.set_storage_full(is_still_full)
-  ask_to_delete(tab, 0)
-  tab.click("Delete")
+  delete(tab, 0)
   expect saved_songs(tab) == [] and is_warned(tab) == is_still_full
   tab.set_storage_full(false)
   pick(tab, ["A1", "B1"])
@@ -99,7 +97,6 @@ test "deleting another tab's song stores the one that's waiting" {
   tab = fail_to_save()
   tab.set_storage_full(false)
   pick(open_tab("/#cba"), ["A1", "B1"])
-  ask_to_delete(tab, 0)
-  tab.click("Delete")
+  delete(tab, 0)
   expect stored_songs(tab) == ["dcba.abcd"] and saved_songs(tab) == []
 }
