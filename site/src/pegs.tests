@@ -1,6 +1,6 @@
-import test_tabs { css, open_tab, wait }
+import test_tabs { css, open_tab }
 import ./sound/speaker { Speaker }
-import ./visitor { SilentSpeaker, bar, drag, drag_and_hold, gates, hint, peg, pick, picked_count }
+import ./visitor { SilentSpeaker, bar, gates, hint, peg, pick, picked_count }
 
 with test_tabs, Speaker = SilentSpeaker {}
 
@@ -55,19 +55,6 @@ test "a gate in the spare column adds a bar, and another spare column" {
   expect tab.is_focused(peg("H7")) and tab.is_visible(peg("A8"))
 }
 
-test "Undo and Redo step through the changes, and drop a half-placed gate" {
-  tab = open_tab("/")
-  expect tab.is_disabled("Undo") and tab.is_disabled("Redo")
-  pick(tab, ["B6", "A7", "B7", "C8"])
-  tab.click("Undo")
-  expect bar(tab, 7) == "" and gates(tab, 6) == "DE"
-  expect hint(tab).starts_with("Pick two pegs")
-  tab.click("Undo")
-  expect gates(tab, 6) == "BC DE" and tab.is_disabled("Undo")
-  tab.click("Redo")
-  expect gates(tab, 6) == "DE"
-}
-
 test "the keyboard can place a gate, and stops at the board's edges" {
   tab = open_tab("/")
   tab.focus(peg("G5"))
@@ -78,56 +65,4 @@ test "the keyboard can place a gate, and stops at the board's edges" {
   expect gates(tab, 6) == "BC DE FG"
   expect tab.is_focused(peg("H7"))
   expect tab.count(css(".peg[tabindex='0']")) == 1
-}
-
-test "a mouse can place a gate and remove one, even just after a drag" {
-  tab = open_tab("/")
-  drag(tab, "A6", "H6")
-  for name in ["F6", "G6", "B6", "A5", "C4"] { tab.click(peg(name)) }
-  expect gates(tab, 6) == "AH DE FG" and gates(tab, 4) == "DF"
-  expect hint(tab).starts_with("Pick two pegs")
-}
-
-test "dragging between pegs shows the gate, and then places it" {
-  tab = open_tab("/")
-  drag_and_hold(tab, "H6", "F6")
-  expect gates(tab, 6, kind: ".loose") == "FH"
-  tab.pointer_up()
-  expect gates(tab, 6) == "BC DE FH" and gates(tab, 6, kind: ".loose") == ""
-  expect hint(tab).starts_with("Pick two pegs")
-}
-
-test "dragging a gate's end moves it in one step, unless the lane is taken" {
-  tab = open_tab("/")
-  drag(tab, "E6", "C6")
-  expect gates(tab, 6) == "BC DE" and hint(tab).starts_with("Lane C already has a gate")
-  drag(tab, "E6", "A6")
-  expect gates(tab, 6) == "AD BC"
-  tab.click("Undo")
-  expect gates(tab, 6) == "BC DE" and tab.is_disabled("Undo")
-}
-
-test "a drag that's called off changes nothing" {
-  tab = open_tab("/")
-  drag_and_hold(tab, "E6", "G6")
-  match each(1, 2, 3) {
-    1 => tab.press("escape")
-    2 => tab.point_at(peg("E6"), 20.0, 20.0)
-    else => tab.point_at(css("h1"), 5.0, 5.0)
-  }
-
-  tab.pointer_up()
-  expect gates(tab, 6) == "BC DE" and tab.is_disabled("Undo")
-  expect hint(tab).starts_with("Pick two pegs")
-}
-
-test "a finger can tap two pegs, or rest on one and drag" {
-  tab = open_tab("/")
-  tab.tap(peg("F6"))
-  tab.tap(peg("G6"))
-  tab.finger_down(peg("A6"), 20.0, 20.0)
-  wait(1s)
-  tab.finger_move(peg("H6"), 20.0, 20.0)
-  tab.finger_up()
-  expect gates(tab, 6) == "AH BC DE FG"
 }

@@ -2,9 +2,64 @@
 import random
 import test_tabs { BrowserTab, css, open_tab, wait }
 import ./sound/speaker { Speaker }
-import ./visitor { SilentSpeaker, columns, gates, hint, open_touch_screen, peg, pick, picked_count }
+import ./visitor {
+  SilentSpeaker, columns, drag, drag_and_hold, gates, hint, open_touch_screen, peg, pick,
+  picked_count,
+}
 
 with test_tabs, Speaker = SilentSpeaker {}
+
+test "a mouse can place a gate and remove one, even just after a drag" {
+  tab = open_tab("/")
+  drag(tab, "A6", "H6")
+  for name in ["F6", "G6", "B6", "A5", "C4"] { tab.click(peg(name)) }
+  expect gates(tab, 6) == "AH DE FG" and gates(tab, 4) == "DF"
+  expect hint(tab).starts_with("Pick two pegs")
+}
+
+test "dragging between pegs shows the gate, and then places it" {
+  tab = open_tab("/")
+  drag_and_hold(tab, "H6", "F6")
+  expect gates(tab, 6, kind: ".loose") == "FH"
+  tab.pointer_up()
+  expect gates(tab, 6) == "BC DE FH" and gates(tab, 6, kind: ".loose") == ""
+  expect hint(tab).starts_with("Pick two pegs")
+}
+
+test "dragging a gate's end moves it in one step, unless the lane is taken" {
+  tab = open_tab("/")
+  drag(tab, "E6", "C6")
+  expect gates(tab, 6) == "BC DE" and hint(tab).starts_with("Lane C already has a gate")
+  drag(tab, "E6", "A6")
+  expect gates(tab, 6) == "AD BC"
+  tab.click("Undo")
+  expect gates(tab, 6) == "BC DE" and tab.is_disabled("Undo")
+}
+
+test "a drag that's called off changes nothing" {
+  tab = open_tab("/")
+  drag_and_hold(tab, "E6", "G6")
+  match each(1, 2, 3) {
+    1 => tab.press("escape")
+    2 => tab.point_at(peg("E6"), 20.0, 20.0)
+    else => tab.point_at(css("h1"), 5.0, 5.0)
+  }
+
+  tab.pointer_up()
+  expect gates(tab, 6) == "BC DE" and tab.is_disabled("Undo")
+  expect hint(tab).starts_with("Pick two pegs")
+}
+
+test "a finger can tap two pegs, or rest on one and drag" {
+  tab = open_tab("/")
+  tab.tap(peg("F6"))
+  tab.tap(peg("G6"))
+  tab.finger_down(peg("A6"), 20.0, 20.0)
+  wait(1s)
+  tab.finger_move(peg("H6"), 20.0, 20.0)
+  tab.finger_up()
+  expect gates(tab, 6) == "AH BC DE FG"
+}
 
 fn rest_on(tab: BrowserTab, name: Str, finger: Int = 1) {
   tab.finger_down(peg(name), 20.0, 20.0, finger: finger)

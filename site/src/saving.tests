@@ -1,4 +1,4 @@
-import test_tabs { open_blank_tab, open_tab, role }
+import test_tabs { open_blank_tab, open_tab }
 import ./sound/speaker { Speaker }
 import ./visitor {
   SilentSpeaker, bar, choose_layout, gate_count, gates, is_stored, mended_line, mended_song,
@@ -6,6 +6,22 @@ import ./visitor {
 }
 
 with test_tabs, Speaker = SilentSpeaker {}
+
+test "the song is still there after a reload" {
+  tab = open_tab("/")
+  pick(tab, ["F6", "G6", "B6"])
+  tab.click("Undo")
+  tab.reload()
+  expect gates(tab, 6) == "BC DE FG" and bar(tab, 0) == "8 7 5 3 6 1 4 2"
+}
+
+test "a change that's redone is saved again" {
+  tab = open_and_mend()
+  tab.click("Undo")
+  tab.click("Redo")
+  tab.reload()
+  expect gates(tab, 6) == "BC DE FG"
+}
 
 test "changing a friend's song doesn't lose one's own" {
   open_and_mend().close()
@@ -58,16 +74,6 @@ test "a song that another tab saved is kept, even if this tab wasn't told" {
   tab.store(:local, "song", `"bac.ab"`, is_heard: false)
   tab.click("Shuffle")
   expect saved_songs(tab) == ["Your song 2 1 3 Saved with 1 gate in 1 column"]
-}
-
-test "when the storage is full, the saved song stays, and the address keeps the new one" {
-  tab = open_and_mend()
-  tab.visit("/#cdab.abcd")
-  tab.set_storage_full(true)
-  pick(tab, ["B2", "C2"])
-  expect tab.is_visible(role(:alert))
-  tab.reload()
-  expect gates(tab, 2) == "BC" and is_stored(tab, mended_song)
 }
 
 test "Undo in one song leaves another that was identical" {
@@ -135,11 +141,9 @@ test "songs that were saved without ids open in the same order, and are changed 
   expect stored_songs(tab) == ["ba.ab.ab.ab", "bac.ab.bc", "cdab", "damaged"]
 }
 
-test "once the storage has room again, a song is saved in its own place" {
-  tab = open_and_solve()
-  tab.set_storage_full(true)
-  pick(tab, ["A4", "B4"])
-  tab.set_storage_full(false)
-  pick(tab, ["C4", "D4"])
-  expect stored_songs(tab) == ["cdab.abcd.acbd.bc.abcd"] and tab.address() == "/"
+test "a damaged save gives way to the first song" {
+  tab = open_tab("/")
+  tab.store(:local, "song", each(`"aab.ab"`, "[", "7"))
+  tab.reload()
+  expect bar(tab, 0) == "8 7 5 3 6 1 4 2"
 }

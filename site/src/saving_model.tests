@@ -260,7 +260,7 @@ fn random_step(edit dice: random.Rng) -> Step {
   }
 }
 
-fn step_among_twins(edit dice: random.Rng) -> Step {
+fn step_among_identical_songs(edit dice: random.Rng) -> Step {
   match dice.below(20) {
     0..=3 => :add_gate
     4..=6 => :open(close_links[dice.below(close_links.size)])
@@ -284,7 +284,7 @@ test "a song stays saved until it's changed, and a new tab opens with the one ch
 test "a change, Undo or Redo affects only its own song, however many are identical" {
   set_time_limit(120s)
   var dice = random.new(each(0..6)), steps = List<Step>()
-  for _ in 0..50 { steps.push(step_among_twins(edit dice)) }
+  for _ in 0..50 { steps.push(step_among_identical_songs(edit dice)) }
   take_turns(edit dice, steps)
 }
 
@@ -293,7 +293,7 @@ fn step_short_of_room(edit dice: random.Rng) -> Step {
     0 | 1 => :set_full(dice.below(2) == 0)
     2 | 3 => :add_gate
     4 => :open(links[dice.below(links.size)])
-    else => step_among_twins(edit dice)
+    else => step_among_identical_songs(edit dice)
   }
 }
 
@@ -329,8 +329,8 @@ test "the address always leads to the song on the board" {
       }
     }
 
-    twin = open_tab(tab.address())
-    expect song_on(twin) == song_on(tab)
-    twin.close()
+    second = open_tab(tab.address())
+    expect song_on(second) == song_on(tab)
+    second.close()
   }
 }

@@ -6,22 +6,6 @@ with test_tabs, Speaker = SilentSpeaker {}
 
 const four_lanes = "/#cdab.abcd.acbd.bc"
 
-test "the song is still there after a reload" {
-  tab = open_tab("/")
-  pick(tab, ["F6", "G6", "B6"])
-  tab.click("Undo")
-  tab.reload()
-  expect gates(tab, 6) == "BC DE FG" and bar(tab, 0) == "8 7 5 3 6 1 4 2"
-}
-
-test "a change that's redone is saved again" {
-  tab = open_and_mend()
-  tab.click("Undo")
-  tab.click("Redo")
-  tab.reload()
-  expect gates(tab, 6) == "BC DE FG"
-}
-
 test "a copied link opens the same song in another browser" {
   tab = open_tab("/")
   pick(tab, ["A6", "H6"])
@@ -81,12 +65,5 @@ test "changes to a shared song survive a reload" {
 test "a link that breaks the rules is refused" {
   tab = open_tab("/#cab.abbc")
   expect tab.is_visible("That link is damaged, so its song couldn’t be opened.")
-  expect bar(tab, 0) == "8 7 5 3 6 1 4 2"
-}
-
-test "a damaged save gives way to the first song" {
-  tab = open_tab("/")
-  tab.store(:local, "song", each(`"aab.ab"`, "[", "7"))
-  tab.reload()
   expect bar(tab, 0) == "8 7 5 3 6 1 4 2"
 }

@@ -1,6 +1,6 @@
 import test_tabs { open_tab }
 import ./sound/speaker { Speaker }
-import ./visitor { SilentSpeaker, bar, finding, gates, outcome, stored_songs, tally }
+import ./visitor { SilentSpeaker, bar, finding, gates, hint, outcome, pick, stored_songs, tally }
 
 with test_tabs, Speaker = SilentSpeaker {}
 
@@ -38,4 +38,38 @@ test "the sea's tune stays through Pack, and ends in the same bar" {
   expect tally(tab) == "4/2 against 5/3" and finding(tab).contains(": 4 of the 16 tunes")
   expect outcome(tab).starts_with("The sea answers")
   expect bar(tab, 0) == tune and bar(tab, 2) == last_bar
+}
+
+test "there can be from two to twelve pieces, and Undo brings back a lane's gates" {
+  tab = open_tab("/")
+  for _ in 0..4 { tab.click("More pieces") }
+  expect tab.is_visible("12 pieces") and tab.is_disabled("More pieces")
+  expect bar(tab, 0) == "8 7 5 3 10 12 11 9 6 1 4 2"
+  for _ in 0..10 { tab.click("Fewer pieces") }
+  expect tab.is_visible("2 pieces") and tab.is_disabled("Fewer pieces")
+  expect bar(tab, 0) == "1 2" and gates(tab, 1) == "AB"
+  for _ in 0..2 { tab.click("Undo") }
+  expect gates(tab, 1) == "AC BD"
+}
+
+test "a shuffle always changes the tune, even with two pieces" {
+  tab = open_tab("/")
+  for _ in 0..6 { tab.click("Fewer pieces") }
+  for expected in ["2 1", "1 2", "2 1", "1 2"] {
+    tab.click("Shuffle")
+    expect bar(tab, 0) == expected
+  }
+}
+
+test "Undo and Redo step through the changes, and drop a half-placed gate" {
+  tab = open_tab("/")
+  expect tab.is_disabled("Undo") and tab.is_disabled("Redo")
+  pick(tab, ["B6", "A7", "B7", "C8"])
+  tab.click("Undo")
+  expect bar(tab, 7) == "" and gates(tab, 6) == "DE"
+  expect hint(tab).starts_with("Pick two pegs")
+  tab.click("Undo")
+  expect gates(tab, 6) == "BC DE" and tab.is_disabled("Undo")
+  tab.click("Redo")
+  expect gates(tab, 6) == "DE"
 }

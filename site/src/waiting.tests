@@ -1,9 +1,9 @@
 // Songs that have to wait, because the storage was full when they were changed.
-import test_tabs { BrowserTab, open_tab }
+import test_tabs { BrowserTab, open_tab, role }
 import ./sound/speaker { Speaker }
 import ./visitor {
-  SilentSpeaker, choose_layout, delete, dismiss_warning, gates, is_warned, pick, saved_songs,
-  stored_songs,
+  SilentSpeaker, choose_layout, delete, dismiss_warning, gates, is_stored, is_warned, mended_song,
+  open_and_mend, open_and_solve, pick, saved_songs, stored_songs,
 }
 
 with test_tabs, Speaker = SilentSpeaker {}
@@ -99,4 +99,23 @@ test "deleting another tab's song stores the one that's waiting" {
   pick(open_tab("/#cba"), ["A1", "B1"])
   delete(tab, 0)
   expect stored_songs(tab) == ["dcba.abcd"] and saved_songs(tab) == []
+}
+
+test "when the storage is full, the saved song stays, and the address keeps the new one" {
+  tab = open_and_mend()
+  tab.visit("/#cdab.abcd")
+  tab.set_storage_full(true)
+  pick(tab, ["B2", "C2"])
+  expect tab.is_visible(role(:alert))
+  tab.reload()
+  expect gates(tab, 2) == "BC" and is_stored(tab, mended_song)
+}
+
+test "once the storage has room again, a song is saved in its own place" {
+  tab = open_and_solve()
+  tab.set_storage_full(true)
+  pick(tab, ["A4", "B4"])
+  tab.set_storage_full(false)
+  pick(tab, ["C4", "D4"])
+  expect stored_songs(tab) == ["cdab.abcd.acbd.bc.abcd"] and tab.address() == "/"
 }

@@ -20,7 +20,7 @@ test "a full board whose gates can't move stays as it is" {
   expect pack(layout) == layout
 }
 
-// The rule in the ticket's words. Each lane remembers the last column that uses it, from 1.
+// Pack's rule, as README.md gives it. Each lane remembers the last column that uses it, from 1.
 fn packed_by_hand(layout: Layout) -> List<List<Gate>> {
   var columns = List<List<Gate>>(), last_used = [0; 12]
   for gate in layout.columns.flat_map(column => column.gates) {
