@@ -92,3 +92,30 @@ test "with Repeat on, a song that's changed during its last chord goes round" {
   expect chords() == ["clash", "resolution", "clash"]
     and outcome(tab).starts_with("The sea answers")
 }
+
+// The sea's tune is 1 3 1. A second AB leaves it unsorted, and BC mends it.
+test "a change during the sea's clash ends the playing, and its tune stays only if it still wins" {
+  tab = open_tab("/#bac.ab")
+  tab.press("d")
+  expect becomes_true(3s, () => heard().ends_with("clash"))
+  (pegs, tune) = each((["A2", "B2"], "1 3 1"), (["B2", "C2"], "2 1 3"))
+  pick(tab, pegs)
+  wait(10s)
+  expect heard() == "1 3 1 (1) (3) (1) clash"
+  expect tab.is_visible("Play my tune") and bar(tab, 0) == tune
+}
+
+test "a song that Repeat has carried past a change plays on, but is answered only after a new chord" {
+  tab = open_tab("/#bacd.ab")
+  tab.click("Repeat")
+  play_to(tab, 10)
+  change = each(Change.change_and_undo, :add_column)
+  make(tab, change)
+  wait(500ms)
+  tab.click("Repeat")
+  wait(1s)
+  expect tab.is_visible("Stop")
+  wait(30s)
+  expect chords().join(" ")
+    == if change == :add_column { "resolution resolution clash" } else { "resolution" }
+}

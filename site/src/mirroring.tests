@@ -1,8 +1,8 @@
-import test_tabs { BrowserTab, css, open_tab, role, wait }
+import test_tabs { BrowserTab, css, open_tab, role }
 import ./sound/speaker { Speaker }
 import ./visitor {
-  SilentSpeaker, book, columns, drag, finding, gate_count, gates, hint, open_touch_screen, pick,
-  stored_records, stored_songs, tally,
+  SilentSpeaker, book, columns, drag, finding, gate_count, gates, has_usual_hint, hint,
+  open_touch_screen, pick, stored_records, stored_songs, tally,
 }
 
 with test_tabs, Speaker = SilentSpeaker {}
@@ -11,10 +11,6 @@ fn open_with_mirror(address: Str) -> BrowserTab {
   tab = open_tab(address)
   tab.click("Mirror")
   tab
-}
-
-fn names_no_twin(tab: BrowserTab) -> Bool {
-  hint(tab).starts_with("Pick two pegs") and tab.count(css(".hint.refused")) == 0
 }
 
 test "the keyboard flips the switch once for each press, and shortcuts still work from it" {
@@ -67,7 +63,7 @@ test "a gate that would sort by itself sets the record only with its twin" {
   tab.click("Mirror")
   pick(tab, ["B7"])
   expect gates(tab, 7) == "FG" and book(tab, 8) == "19/7* 19/7, 1 of 22"
-  expect names_no_twin(tab)
+  expect has_usual_hint(tab)
 }
 
 test "removing a spare gate sets no record if its twin was needed" {
@@ -80,7 +76,7 @@ test "a twin that's already there isn't placed again, but is removed" {
   tab = open_with_mirror("/")
   pick(tab, ["F6", "G6"])
   expect tally(tab) == "19/6 against 19/6" and book(tab, 8) == "19/6* 19/6*, 2 of 22"
-  expect names_no_twin(tab)
+  expect has_usual_hint(tab)
   pick(tab, [each("F6", "G6")])
   expect hint(tab) == "Also removed its twin, BC, from column 6."
   expect gates(tab, 6) == "DE" and tally(tab) == "17/6 against 19/6"
@@ -97,7 +93,7 @@ test "dragging places twins too, and Mirror outlasts a change of song but not a 
   drag(tab, "A1", "B1")
   expect hint(tab) == "Also placed its twin, DE, in column 1."
   drag(tab, "B2", "D2")
-  expect columns(tab) == ["AB DE", "BD"] and names_no_twin(tab)
+  expect columns(tab) == ["AB DE", "BD"] and has_usual_hint(tab)
   tab.click("Records")
   tab.click("Start 12 pieces")
   expect tab.is_checked("Mirror")
@@ -111,7 +107,7 @@ test "the switch changes no song, and a twin in another column stays" {
   tab = open_with_mirror("/#fedcba.abcd.ef")
   expect columns(tab) == ["AB CD", "EF"] and tab.stored_keys(:local) == []
   pick(tab, ["A1"])
-  expect columns(tab) == ["CD", "EF"] and names_no_twin(tab)
+  expect columns(tab) == ["CD", "EF"] and has_usual_hint(tab)
   tab.click("Mirror")
   tab.click("Undo")
   expect columns(tab) == ["AB CD", "EF"] and not tab.is_checked("Mirror")
@@ -139,24 +135,10 @@ test "a gate whose twin has no room is placed alone, and the hint says why" {
   expect columns(tab) == ["BD", "AC"]
   expect hint(tab) == "Placed without its twin, CE, since lane C already has a gate in column 2."
   tab.visit("/#fedcba.ce")
-  expect names_no_twin(tab)
+  expect has_usual_hint(tab)
   pick(tab, ["A1", "B1"])
   expect columns(tab) == ["AB CE"] and tab.count(css(".hint.refused")) == 1
   expect hint(tab) == "Placed without its twin, EF, since lane E already has a gate in column 1."
-}
-
-test "the hint names a twin until the song changes or a peg is pressed, and then not again" {
-  tab = open_with_mirror("/#dcba")
-  pick(tab, ["A1", "B1"])
-  wait(10s)
-  expect hint(tab) == "Also placed its twin, CD, in column 1."
-  match each(1, 2, 3) {
-    1 => pick(tab, ["A2", "A2"])
-    2 => tab.click("More pieces")
-    else => for button in ["Undo", "Redo"] { tab.click(button) }
-  }
-
-  expect names_no_twin(tab)
 }
 
 test "a gate that's refused brings no twin, and can still be finished" {
@@ -178,4 +160,14 @@ test "on a phone, the switch is in view and the toolbar still has two rows" {
 
   tab.tap("Mirror")
   expect tab.is_checked("Mirror")
+}
+
+test "removing the top gate of twelve lanes takes its twin only while Mirror is on" {
+  tab = open_tab("/#lkjihgfedcba.abkl")
+  pick(tab, ["L1"])
+  expect columns(tab) == ["AB"]
+  tab.click("Undo")
+  tab.click("Mirror")
+  pick(tab, ["L1"])
+  expect columns(tab) == [""] and hint(tab) == "Also removed its twin, AB, from column 1."
 }

@@ -252,3 +252,13 @@ test "a press that comes back from another peg, is cancelled or scrolls the page
     }
   }
 }
+
+// test/buttons.mjs tries the middle button, which these tests can't press.
+test "a right click changes no gate, and a double click picks twice" {
+  set_time_limit(120s)
+  tab = open_tab("/#dcba.ab")
+  tab.right_click(peg("A1"))
+  expect columns(tab) == ["AB"] and picked_count(tab) == 0
+  tab.double_click(peg("A1"))
+  expect columns(tab) == [""] and tab.attribute(peg("A1"), "aria-pressed") == "true"
+}

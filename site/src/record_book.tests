@@ -3,7 +3,7 @@ import ./sound/speaker { Speaker }
 import ./visitor {
   SilentSpeaker, bar, book, book_row, choose_layout, delete, gate_count, gates, mended_line,
   open_and_mend, open_and_solve, open_record, open_touch_screen, outcome, pick, saved_songs,
-  stored_songs, tally,
+  stored_songs, tally, use_column_menu,
 }
 
 with test_tabs, Speaker = SilentSpeaker {}
@@ -240,4 +240,19 @@ test "the book opens at the first size or the last, however a phone is held" {
       expect is_in_view(tab, lanes)
     }
   }
+}
+
+test "Worn smooth, spread out and packed at every size, reaches 18 of the 22 goals" {
+  set_time_limit(120s)
+  tab = open_tab("/")
+  for lanes in 2..=12 {
+    tab.click("Records")
+    tab.click("Start {lanes} pieces")
+    choose_layout(tab, "Worn smooth")
+    use_column_menu(tab, 1, "Insert a column before")
+    tab.click("Pack")
+  }
+
+  tab.reload()
+  expect book(tab, 11) == "35/9* 35/9, 18 of 22" and book(tab, 12) == "39/9* 39/9, 18 of 22"
 }

@@ -2,7 +2,7 @@ import test_tabs { open_blank_tab, open_tab }
 import ./sound/speaker { Speaker }
 import ./visitor {
   SilentSpeaker, bar, choose_layout, gate_count, gates, is_stored, mended_line, mended_song,
-  open_and_mend, open_and_solve, pick, saved_songs, solved_line, stored_songs,
+  open_and_mend, open_and_solve, pick, saved_songs, solved_line, stored_ids, stored_songs,
 }
 
 with test_tabs, Speaker = SilentSpeaker {}
@@ -146,4 +146,29 @@ test "a damaged save gives way to the first song" {
   tab.store(:local, "song", each(`"aab.ab"`, "[", "7"))
   tab.reload()
   expect bar(tab, 0) == "8 7 5 3 6 1 4 2"
+}
+
+test "the older of two identical stored songs keeps its id when it's changed" {
+  tab = open_blank_tab()
+  tab.store(:local, "shelf", `{"songs":["bac.ab","cdab.abcd","bac.ab"],"ids":["x","y","z"]}`)
+  tab.visit("/")
+  expect bar(tab, 0) == "2 1 3"
+  expect saved_songs(tab) == [
+    "Your song 3 4 1 2 Saved with 2 gates in 1 column",
+    "Your song 2 1 3 Saved with 1 gate in 1 column",
+  ]
+  choose_layout(tab, "Your song 2 1 3")
+  pick(tab, ["B2", "C2"])
+  expect stored_songs(tab) == ["bac.ab.bc", "bac.ab", "cdab.abcd"]
+  expect stored_ids(tab) == ["z", "x", "y"]
+}
+
+test "the song that an older page changed last opens first, wherever it is on the shelf" {
+  tab = open_blank_tab()
+  tab.store(:local, "shelf", `{"songs":["cdab","bac.ab"]}`)
+  tab.store(:local, "song", `"bac.ab"`)
+  tab.visit("/")
+  expect bar(tab, 0) == "2 1 3"
+  pick(tab, ["B2", "C2"])
+  expect stored_songs(tab) == ["bac.ab.bc", "cdab"] and tab.stored(:local, "song") is none
 }

@@ -1,4 +1,4 @@
-import test_tabs { open_tab }
+import test_tabs { BrowserTab, open_tab }
 import ./sound/speaker { Speaker }
 import ./visitor { SilentSpeaker, bar, finding, gates, hint, outcome, pick, stored_songs, tally }
 
@@ -72,4 +72,22 @@ test "Undo and Redo step through the changes, and drop a half-placed gate" {
   expect gates(tab, 6) == "BC DE" and tab.is_disabled("Undo")
   tab.click("Redo")
   expect gates(tab, 6) == "DE"
+}
+
+fn click_until_disabled(tab: BrowserTab, button: Str) -> Int {
+  var clicks = 0
+  while tab.is_enabled(button) {
+    tab.click(button)
+    clicks += 1
+  }
+
+  clicks
+}
+
+test "Undo and Redo keep just 200 steps" {
+  set_time_limit(120s)
+  tab = open_tab("/#ba")
+  for _ in 0..201 { tab.click("Shuffle") }
+  expect click_until_disabled(tab, "Undo") == 200 and bar(tab, 0) == "1 2"
+  expect click_until_disabled(tab, "Redo") == 200 and stored_songs(tab) == ["ab"]
 }

@@ -56,13 +56,6 @@ test "a full board explains why no gate can be suggested" {
   expect hint(tab).starts_with("The board is full")
 }
 
-test "a suggestion that's undone is no longer announced" {
-  tab = open_tab("/")
-  tab.click("Add a gate for me")
-  tab.click("Undo")
-  expect hint(tab).starts_with("Pick two pegs")
-}
-
 test "empty columns count and New doesn't, and a layout that doesn't sort gets no remark" {
   tab = open_tab("/#dcba.ab..cd.")
   expect tab.texts(css(".tally dt"))

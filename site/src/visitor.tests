@@ -71,6 +71,10 @@ pub fn drag(tab: BrowserTab, from: Str, to: Str) {
 
 pub fn hint(tab: BrowserTab) -> Text { tab.texts(css(".hint")).join("") }
 
+pub fn has_usual_hint(tab: BrowserTab) -> Bool {
+  hint(tab).starts_with("Pick two pegs") and tab.count(css(".hint.refused")) == 0
+}
+
 // A speaker that makes no noise. What it was asked to play is in `Speaker.play.calls`.
 pub data SilentSpeaker {}
 
@@ -119,13 +123,17 @@ pub fn is_stored(tab: BrowserTab, song: Str) -> Bool {
   tab.stored_keys(:local).any(key => (tab.stored(:local, key) else "").contains("\"{song}\""))
 }
 
-data StoredShelf { songs: List<Text> = [] }
+data StoredShelf { songs: List<Text> = [], ids: List<Text> = [] }
 StoredShelf is Json
 
-// All the songs that the browser's storage has on its shelf, in order.
-pub fn stored_songs(tab: BrowserTab) -> List<Text> {
-  json.decode<StoredShelf>(tab.stored(:local, "shelf") else "\{\}").songs
+fn stored_shelf(tab: BrowserTab) -> StoredShelf {
+  json.decode<StoredShelf>(tab.stored(:local, "shelf") else "\{\}")
 }
+
+// All the songs that the browser's storage has on its shelf, in order.
+pub fn stored_songs(tab: BrowserTab) -> List<Text> { stored_shelf(tab).songs }
+
+pub fn stored_ids(tab: BrowserTab) -> List<Text> { stored_shelf(tab).ids }
 
 // The saved songs that the Layouts menu offers.
 pub fn saved_songs(tab: BrowserTab) -> List<Text> {

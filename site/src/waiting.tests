@@ -119,3 +119,16 @@ test "once the storage has room again, a song is saved in its own place" {
   pick(tab, ["C4", "D4"])
   expect stored_songs(tab) == ["cdab.abcd.acbd.bc.abcd"] and tab.address() == "/"
 }
+
+test "a waiting song that another tab deletes is saved anew, behind the next that's changed" {
+  tab = open_tab("/#dcba")
+  pick(tab, ["A1", "B1"])
+  tab.set_storage_full(true)
+  pick(tab, ["C1", "D1"])
+  tab.set_storage_full(false)
+  delete(open_tab("/#ba"), 0)
+  expect stored_songs(tab) == [] and is_warned(tab)
+  tab.visit("/#cba")
+  pick(tab, ["A1", "B1"])
+  expect stored_songs(tab) == ["cba.ab", "dcba.abcd"] and not is_warned(tab)
+}
