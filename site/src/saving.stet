@@ -39,9 +39,7 @@ pub fn is_saved(work: Work) -> Bool {
 fn read_work(entry: Entry) -> Work? { Work { song: try song_text.read(entry.text), entry } }
 
 // The song that the page opens with, when its address has no link.
-pub live opening_work: Work = @works.first_where(
-  work => work.entry is some(entry) and shelf.is_marked_newest(entry)
-)
+pub live opening_work: Work = @works.first_where(work => shelf.is_marked_newest(work.entry))
   else @works.first()
   else Work { song: song_text.read(first_song) else panic("the first song is valid") }
 
@@ -55,48 +53,47 @@ pub fn needs_link(work: Work) -> Bool { not @waiting.is_empty() or work != @open
 
 pub fn save_change(from: Work, to: Song) -> Work {
   shelf.read_again()
-  newest = copy @collection.entries.first()
-  earlier = take_waiting(from.entry)
-  replaced = if earlier is some(change) { change.from } else { from.entry }
-  (text, new_id) = (song_text.write(to), earlier?.to?.id else page.uuid())
+  displaces_newest = @collection.entries.first() is some(newest) and newest != from.entry
+  entry = make(Change { from: from.entry, to: new_entry(to) })
 
-  var next = copy shelf.stored
-  entry = next.save(replaced, text, new_id)
-  if not shelf.store(next) {
-    // Another tab may go on with the stored song, so this one can't keep its id.
-    unsaved = Entry { id: new_id, text }
-    wait_for_room(Change { from: replaced, to: unsaved })
-    return Work { song: to, entry: unsaved }
-  }
-
-  store_waiting(behind: entry)
-  if newest is not none and newest != from.entry and @waiting.is_empty() {
+  // The song that the page would have opened with could seem to be lost.
+  if displaces_newest and @waiting.is_empty() {
     toasts.show("Your other song is still saved. It’s under Layouts.")
   }
 
   Work { song: to, entry }
 }
 
+fn new_entry(song: Song) -> Entry { Entry { id: page.uuid(), text: song_text.write(song) } }
+
 // Returns false, and deletes nothing, if the song no longer stands as `work` has it.
 pub fn delete(work: Work) -> Bool {
   shelf.read_again()
   entry = work.entry else return false
   if not @collection.entries.has(entry) { return false }
-  deletion = Change {
-    from: if take_waiting(entry) is some(change) { change.from } else { entry },
-    to: none,
-  }
-
-  var next = copy shelf.stored
-  next.apply(deletion)
-  if shelf.store(next) { store_waiting() } else { wait_for_room(deletion) }
+  _ = make(Change { from: entry, to: none })
   true
 }
 
-// A new change to a waiting song takes the place of its last one.
-fn take_waiting(entry: Entry?) -> Change? {
-  if entry is none { return none }
-  @waiting.remove(try @waiting.find_where(change => change.to == entry))
+// Stores a change, or else leaves it waiting. Returns the song's new entry, if it has one.
+fn make(change: Change) -> Entry? {
+  whole = merge_with_waiting(change)
+  in_place = shelf.stored.keeping_id(whole)
+  if shelf.store(with_changes(shelf.stored, [in_place])) {
+    store_waiting(behind: in_place.to)
+    return in_place.to
+  }
+
+  // Another tab may go on with the stored song, so one that waits can't take its id.
+  wait_for_room(whole)
+  whole.to
+}
+
+// A new change to a waiting song takes the place of its last one, and keeps that one's id.
+fn merge_with_waiting(change: Change) -> Change {
+  seen = change.from else return change
+  at = @waiting.find_where(earlier => earlier.to == seen) else return change
+  Change { ..change.with_id(seen.id), from: @waiting.remove(at).from }
 }
 
 fn wait_for_room(change: Change) {
@@ -109,9 +106,8 @@ fn wait_for_room(change: Change) {
 fn store_waiting(behind: Entry? = none) {
   @is_warning = false
   for change in replace(edit @waiting, []) {
-    var next = copy shelf.stored
-    next.apply(change)
-    next.apply(Change { from: behind, to: behind })
+    var next = with_changes(shelf.stored, [change])
+    if behind is some(entry) { next.bring_to_front(entry) }
     if not shelf.store(next) { wait_for_room(change) }
   }
 }

@@ -28,7 +28,9 @@ fn Shelf.collection(self, loose: Text?) -> Collection {
 pub live stored = @shelf.value.collection(@loose_song.found)
 
 // Whether this song was changed last, by an older version that may not have put it first.
-pub fn is_marked_newest(entry: Entry) -> Bool { entry.text == @loose_song.found }
+pub fn is_marked_newest(entry: Entry?) -> Bool {
+  @loose_song.found is some(text) and entry?.text == text
+}
 
 // Returns false if the browser wouldn't take it.
 pub fn store(next: Collection) -> Bool {
