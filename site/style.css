@@ -69,9 +69,6 @@ main {
   font-size: 0.82rem;
 }
 
-.hint { flex: 1 1 20rem; margin: 0 }
-.hint.refused { color: var(--coral) }
-
 .save-warning {
   position: fixed;
   inset: auto 1rem 1rem;

@@ -3,10 +3,10 @@ import widgets/toasts
 import widgets/tooltips
 import ./board { Board }
 import ./guide { Guide }
+import ./hint { Hint }
 import ./keys
 import ./masthead { Masthead }
 import ./outcome { Outcome }
-import ./pegs
 import ./record_book { RecordBook }
 import ./records
 import ./saving
@@ -56,7 +56,7 @@ view Pool() {
     <Outcome/>
     <Board/>
     <footer>
-      <p class="hint" class.refused={pegs.is_warning} role="status">{pegs.hint}</p>
+      <Hint/>
       <StaffLegend/>
     </footer>
   </div>

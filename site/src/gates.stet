@@ -1,6 +1,7 @@
 // One column of gates, drawn over its pegs and the trails of the pieces that cross it.
 import ./drawing { Tracks, gate_name, lane_y }
 import ./glass { paleness }
+import ./news
 import ./pegboard { Pegboard }
 import ./pegs
 import ./rules/advice { Placement }
@@ -20,7 +21,7 @@ pub view Gates(at: Int, column: Column) {
         gate={gate}
         x={@tracks.x(gate)}
         class.swapping={gate.swaps(@before)}
-        class.suggested={pegs.suggested == Placement { column: at, gate }}
+        class.suggested={news.suggested == Placement { column: at, gate }}
         class.idle={studio.idle_gates.has(Placement { column: at, gate })}
         class.lifted={@stretch is some(held) and gate.touches(held.anchor.lane)}
       />

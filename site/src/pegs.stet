@@ -1,11 +1,10 @@
 // Placing and removing gates. Each column has a peg on every lane, and a gate joins two of them.
-import ./drawing { gate_name, lane_name }
+import ./news
 import ./player
-import ./rules/advice { Placement }
+import ./rules/advice
 import ./rules/column { Lane, gate_between }
 import ./rules/layout { Layout }
 import ./rules/mirror { Twin }
-import ./rules/song { Song }
 import ./studio
 
 pub data Peg { column: Int, lane: Lane }
@@ -24,57 +23,11 @@ pub data Stretch { anchor: Peg, loose_end: Lane? }
 
 pub var stretch: Stretch? = none
 
-// Why the last attempt to place a gate didn't work.
-pub var refusal: Text? = none
-
-// A suggested gate is pointed out until the song changes again, or a peg is pressed.
-data Suggestion { placement: Placement, song: Song }
-
-var suggestion: Suggestion? = none
-
-pub live suggested = if @suggestion?.song == studio.song { @suggestion?.placement } else { none }
-
-// What Mirror has just done about a twin, and the song that this left.
-data Mirrored { twin: Twin, column: Int, song: Song }
-
-var mirrored: Mirrored? = none
-
-pub live hint = describe_next_step()
-pub live is_warning = @refusal is not none or @mirrored?.twin is some(:blocked(_, _))
-
-fn describe_next_step() -> Text {
-  if @refusal is some(refusal) { return refusal }
-  if @stretch is not none { return "Let go on a free peg in this column." }
-  if @picked is some(peg) {
-    return "Now pick another peg in column {peg.column + 1}, to join it to lane {lane_name(peg.lane)}."
-  }
-
-  if @mirrored is some(last) and describe_twin(last) is some(news) { return news }
-  if @suggested is some(added) {
-    (low, high) = (lane_name(added.gate.low), lane_name(added.gate.high))
-    return "Added a gate between lanes {low} and {high}, in column {added.column + 1}."
-  }
-
-  "Pick two pegs in one column, or drag between them, to place a gate. "
-    + "Pick a gate’s end to remove it."
-}
-
-fn describe_twin(last: Mirrored) -> Text? {
-  place = "column {last.column + 1}"
-  match last.twin {
-    :untouched => none
-    :placed(twin) => "Also placed its twin, {gate_name(twin)}, in {place}."
-    :removed(twin) => "Also removed its twin, {gate_name(twin)}, from {place}."
-    :blocked(twin, taken) => "Placed without its twin, {gate_name(twin)}, since lane {lane_name(taken)} already has a gate in {place}."
-  }
-}
-
 // A half-placed gate makes no sense on a board that has since changed.
 task forget_on_change {
   restart on studio.song
 
   cancel()
-  if @mirrored?.song != studio.song { @mirrored = none }
 }
 
 pub fn set_mirroring(is_on: Bool) { @is_mirroring = is_on }
@@ -83,7 +36,7 @@ pub fn cancel() {
   @picked = none
   @held = none
   @stretch = none
-  @refusal = none
+  news.expire(:cancel)
 }
 
 pub fn hold(peg: Peg) { @held = peg }
@@ -94,9 +47,7 @@ pub fn let_go(peg: Peg) {
 }
 
 pub fn press(peg: Peg) {
-  @refusal = none
-  @suggestion = none
-  @mirrored = none
+  news.expire(:pick)
   match @picked {
     some(first) if first == peg => @picked = none
     some(first) if first.column == peg.column => join(first, peg.lane)
@@ -109,7 +60,7 @@ pub fn is_taken(peg: Peg) -> Bool { studio.layout.gate_at(peg.column, peg.lane) 
 // Dragging from a free peg starts a new gate, and dragging a gate's end moves that end.
 pub fn begin_stretch(peg: Peg) {
   cancel()
-  @mirrored = none
+  news.expire(:drag)
   gate = studio.layout.gate_at(peg.column, peg.lane)
   lane = gate?.other_end(peg.lane) else peg.lane
   @stretch = Stretch { anchor: Peg { ..peg, lane }, loose_end: peg.lane }
@@ -141,14 +92,14 @@ fn join(anchor: Peg, lane: Lane) {
     finish_edit(layout, anchor.column, twin)
     player.ring(:click(gate.low))
   } else {
-    @refusal = "Lane {lane_name(lane)} already has a gate in this column, and may only use one."
+    news.tell_refusal(:lane_taken(lane))
   }
 }
 
 pub fn add_suggested_gate() {
   cancel()
   placement = advice.suggest(studio.layout) else {
-    @refusal = "The board is full, and no free peg would help. Remove a column to make room."
+    news.tell_refusal(:board_full)
     return
   }
 
@@ -156,7 +107,7 @@ pub fn add_suggested_gate() {
   if not layout.place(placement.column, placement.gate) { panic("a suggested gate has room") }
   studio.set_layout(layout)
   player.ring(:click(placement.gate.low))
-  @suggestion = Suggestion { placement, song: studio.song }
+  news.tell_suggestion(placement)
 }
 
 fn remove_gate(peg: Peg) {
@@ -174,5 +125,5 @@ fn remove_gate(peg: Peg) {
 // A gate and its twin reach the song together, so there's one step of Undo and one try at a record.
 fn finish_edit(layout: Layout, column: Int, twin: Twin) {
   studio.edit_layout(layout)
-  @mirrored = Mirrored { twin, column, song: studio.song }
+  news.tell_twin(twin, column)
 }
