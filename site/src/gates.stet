@@ -3,7 +3,7 @@ import ./drawing { Tracks, gate_name, lane_y }
 import ./glass { paleness }
 import ./news
 import ./pegboard { Pegboard }
-import ./pegs
+import ./pressing
 import ./rules/advice { Placement }
 import ./rules/column { Column, Gate, gate_between }
 import ./studio
@@ -11,7 +11,7 @@ import ./studio
 pub view Gates(at: Int, column: Column) {
   live before = studio.bars[at]
   live tracks = Tracks.of(column)
-  live stretch = if pegs.stretch?.anchor.column == at { pegs.stretch } else { none }
+  live stretch = if pressing.stretch?.anchor.column == at { pressing.stretch } else { none }
 
   <div class="gates">
     <Trails column={column} before={@before}/>
@@ -42,7 +42,7 @@ view Trails(column: Column, before: [Int]) {
   </svg>
 }
 
-view LooseGate(stretch: pegs.Stretch) {
+view LooseGate(stretch: pressing.Stretch) {
   if stretch.loose_end is some(lane) and gate_between(stretch.anchor.lane, lane) is some(gate) {
     <GateMark gate={gate} x={50.0} class="loose"/>
   }

@@ -2,6 +2,7 @@
 import ./drawing { gate_name, lane_name }
 import ./news { Mirrored, Refusal }
 import ./pegs
+import ./pressing
 
 live is_warning = news.refusal is not none or news.mirrored?.twin is some(:blocked(_, _))
 
@@ -11,7 +12,7 @@ pub view Hint() {
 
 fn sentence_to_show() -> Text {
   if news.refusal is some(refusal) { return describe_refusal(refusal) }
-  if pegs.stretch is not none { return "Let go on a free peg in this column." }
+  if pressing.stretch is not none { return "Let go on a free peg in this column." }
   if pegs.picked is some(peg) {
     return "Now pick another peg in column {peg.column + 1}, to join it to lane {lane_name(peg.lane)}."
   }

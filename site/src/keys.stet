@@ -1,8 +1,8 @@
 // The keyboard shortcuts.
 import widgets/shortcuts { Command, Listener }
 import ./pegboard
-import ./pegs
 import ./player
+import ./pressing
 import ./studio
 
 pub type Shortcut = play | defeat | shuffle | ring | mute | undo | redo
@@ -20,7 +20,7 @@ pub const commands: List<Command<Shortcut>> = [
 var listener = Listener()
 
 pub fn press(event: KeyEvent) {
-  if event.key == "Escape" { pegs.cancel() }
+  if event.key == "Escape" { pressing.cancel() }
   shortcut = @listener.press(event, commands) else return
 
   // A held key would make a switch flicker, and its shuffles would crowd all else out of Undo.

@@ -1,7 +1,9 @@
 // What the page found when it tried every two-color tune.
 import icons { Icon }
-import ./pegs
+import ./news
 import ./player
+import ./pressing
+import ./rules/advice
 import ./rules/measure { Measure }
 import ./shingle { Shingle }
 import ./studio
@@ -24,6 +26,20 @@ fn remark(measure: Measure) -> Text {
   }
 
   "It can be done with {measure.amount(extra)} fewer."
+}
+
+fn add_suggested_gate() {
+  pressing.cancel()
+  placement = advice.suggest(studio.layout) else {
+    news.tell_refusal(:board_full)
+    return
+  }
+
+  var layout = copy studio.layout
+  if not layout.place(placement.column, placement.gate) { panic("a suggested gate has room") }
+  studio.set_layout(layout)
+  player.ring(:click(placement.gate.low))
+  news.tell_suggestion(placement)
 }
 
 pub view VerdictPanel() {
@@ -65,7 +81,7 @@ view Remedies() {
       <Icon name={icons.play}/>
       if @has_another { "Play another that defeats it" } else { "Play a tune that defeats it" }
     </button>
-    <button on.click={pegs.add_suggested_gate()}>
+    <button on.click={add_suggested_gate()}>
       <Icon name={icons.lightbulb}/>"Add a gate for me"
     </button>
   </div>

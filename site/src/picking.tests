@@ -1,3 +1,4 @@
+// Placing and removing gates by picking their pegs.
 import test_tabs { css, open_tab }
 import ./sound/speaker { Speaker }
 import ./visitor { SilentSpeaker, bar, gates, hint, peg, pick, picked_count }
