@@ -55,54 +55,73 @@ pub fn play_next_challenge() {
   if challenge.next(studio.verdict, studio.challenge) is some(number) { play_challenge(number) }
 }
 
+// One time through the song. `challenge` is the sea's tune, if that's the one being played, and
+// `due` is the time of the beat that it's at.
+data Round { challenge: Int?, at: Playhead, due: F64, chord: Chord = :not_yet }
+
+// The last chord has `sounded` for one revision of the song. It's `outdated` once Repeat has
+// carried the round past a later change.
+type Chord = not_yet | sounded(revision: Int) | outdated
+
+type Next = beat(Playhead) | repeat | answer(challenge: Int) | end
+
 pub action play(first_bar: Int) {
   restart if running
 
   Speaker.warm_up()
-  var ending = await perform(first_bar)
-  while ending != :cut_short and (@is_looping or (ending == :heard and answer_with_challenge())) {
-    ending = await perform(0)
+  var round = begin_round(first_bar)
+  loop {
+    sound_beat(edit round)
+    round.due = await wait_a_beat(round.due)
+    match what_follows(round) {
+      :beat(at) => round.at = at
+      :repeat => round = begin_round(0)
+      :answer(number) => {
+        studio.set_challenge(number)
+        round = begin_round(0)
+      }
+      :end => return
+    }
   }
 }
 
-// A song that reaches its end has been `heard` only if its last chord sounded for the song as it
-// now stands. A change can skip that chord, or come after it.
-type Ending = cut_short | unheard | heard
+// After each beat, this alone decides whether playing goes on, repeats, is answered or ends.
+fn what_follows(round: Round) -> Next {
+  if studio.challenge != round.challenge { return :end }
+  if is_changed_since(round.chord) and not @is_looping { return :end }
 
-// A tune that came out sorted may only have been lucky, and then the sea answers with one that
-// isn't. But that would take the tune's pieces off the board, so it doesn't while one is held.
-fn answer_with_challenge() -> Bool {
-  if tune_rack.is_piece_held() { return false }
-  if studio.challenge is not none or not studio.layout.sorts(studio.song.tune) { return false }
-  studio.set_challenge(challenge.next(studio.verdict, none))
-  studio.challenge is not none
-}
-
-// It's cut short if its bar or its challenge leaves the board, or if the song changes after the
-// last chord and Repeat is off.
-fn perform(first_bar: Int) -> Ending {
-  playing = studio.challenge
-  var at = Playhead { bar: first_bar }
-  var due = seconds_now()
-  var revision_at_chord: Int? = none
-  while at.bar < studio.bars.size and studio.challenge == playing {
-    @position = at
-    sounds = score.sounds_at(studio.bars, at)
-    if sounds.has(:resolution) or sounds.has(:clash) { revision_at_chord = studio.revision }
-    sound(sounds, due)
-    due = await wait_a_beat(due)
-    if revision_at_chord is some(revision) and revision != studio.revision {
-      if not @is_looping { return :cut_short }
-      revision_at_chord = none
-    }
-
-    at = score.beat_after(studio.bars, at) else {
-      if studio.challenge != playing { return :cut_short }
-      return if revision_at_chord is none { :unheard } else { :heard }
-    }
+  // A change may have taken away the bar that's playing.
+  if score.beat_after(studio.bars, round.at) is some(at) {
+    return if at.bar < studio.bars.size { :beat(at) } else { :end }
   }
 
-  :cut_short
+  if @is_looping { return :repeat }
+
+  // A tune that was heard to come out sorted may only have been lucky, and then the sea answers
+  // with one that isn't. It doesn't while a piece is held, since that piece would leave the board.
+  was_heard_sorted =
+    round.challenge is none and round.chord is :sounded(_) and studio.layout.sorts(studio.song.tune)
+  if not was_heard_sorted or tune_rack.is_piece_held() { return :end }
+  if challenge.next(studio.verdict, none) is some(number) { :answer(number) } else { :end }
+}
+
+fn is_changed_since(chord: Chord) -> Bool {
+  chord is :sounded(revision) and revision != studio.revision
+}
+
+fn begin_round(bar: Int) -> Round {
+  Round { challenge: studio.challenge, at: Playhead { bar }, due: seconds_now() }
+}
+
+fn sound_beat(edit round: Round) {
+  @position = round.at
+  sounds = score.sounds_at(studio.bars, round.at)
+  sound(sounds, round.due)
+  if sounds.has(:resolution) or sounds.has(:clash) {
+    round.chord = :sounded(studio.revision)
+  } else if is_changed_since(round.chord) {
+    round.chord = :outdated
+  }
 }
 
 // Each beat is timed from when the last was due, so lateness doesn't add up. But a tab that was
