@@ -8,12 +8,19 @@
   --page-width: 100rem;
   --margin: clamp(0.6rem, 2vw, 1.5rem);
   --sand: #efe4d0;
+  --wet-sand: #e2d3b7;
+  --paper: #fbf6ea;
   --ink: #17332f;
+  --ink-soft: #3d524d;
+  --ink-muted: #5d6a62;
   --pool: #0a2630;
   --pool-muted: #93b4b8;
   --rope: #a8916d;
   --brass: #f2c06b;
+  --pale-brass: #fff3d6;
   --coral: #ff8f73;
+  --pale-coral: #fff1ec;
+  --rust: #8d3320;
 }
 
 /* An element with this class sets --pale, from 0 for deep green to 1 for white. */
@@ -82,7 +89,7 @@ main {
   border: 1px solid var(--coral);
   border-radius: var(--radius);
   background: var(--pool);
-  color: #fff1ec;
+  color: var(--pale-coral);
 }
 
 .save-warning button { flex: none; color: inherit; text-decoration: underline }

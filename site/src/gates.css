@@ -42,6 +42,6 @@
   background: repeating-linear-gradient(var(--metal) 0 3px, transparent 3px 7px);
 }
 
-.gate.suggested { --metal: #fff3d6; box-shadow: 0 0 12px 2px var(--brass) }
+.gate.suggested { --metal: var(--pale-brass); box-shadow: 0 0 12px 2px var(--brass) }
 .gate.lifted { opacity: 0.25 }
-.gate.loose { --metal: #fff3d6; box-shadow: 0 0 10px var(--brass) }
+.gate.loose { --metal: var(--pale-brass); box-shadow: 0 0 10px var(--brass) }

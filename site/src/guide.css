@@ -7,7 +7,7 @@
 }
 
 h2 { margin: 0 0 0.35rem; font: italic 500 1.3rem var(--font-heading) }
-p { margin: 0; color: #3d524d; line-height: 1.55 }
+p { margin: 0; color: var(--ink-soft); line-height: 1.55 }
 .keys :global(dl) { margin: 0 0 0.4rem }
 .keys :global(dl > div) { padding-block: 0.1rem; border: 0 }
 

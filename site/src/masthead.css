@@ -22,4 +22,4 @@ button:hover { background: #ffffff1f }
 .deep { fill: var(--sea) }
 .shallows { fill: #5fb3a1 }
 .foam { fill: #fbfffc }
-.wet-sand { fill: #e2d3b7 }
+.wet-sand { fill: var(--wet-sand) }

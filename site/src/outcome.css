@@ -13,4 +13,4 @@
 
 p { flex: 1 1 18rem; margin: 0; font: italic 1.08rem / 1.3 var(--font-heading) }
 button { border: 1px solid #ffffff30; border-radius: 1rem }
-.challenged { background: #8d3320; color: #fff1ec }
+.challenged { background: var(--rust); color: var(--pale-coral) }

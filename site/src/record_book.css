@@ -1,24 +1,24 @@
 /* Only the sizes scroll, so the way to close the book stays in view when it opens far down. */
-.book { display: flex; flex-direction: column; width: min(50rem, 100vw - 1rem); max-width: none; padding: 1rem 1.25rem; background: #fbf6ea; color: var(--ink) }
+.book { display: flex; flex-direction: column; width: min(50rem, 100vw - 1rem); max-width: none; padding: 1rem 1.25rem; background: var(--paper); color: var(--ink) }
 
 header { display: grid; grid-template-columns: 1fr auto auto; align-items: center; gap: 0 1rem; margin: 0 }
 h2 { margin: 0; font: italic 500 1.6rem / 1.2 var(--font-heading) }
-.total { margin: 0; color: #3d524d }
+.total { margin: 0; color: var(--ink-soft) }
 .total b { color: var(--ink); font: 500 1.3rem var(--font-heading) }
 .total :global(svg) { margin-right: 0.35rem }
 .total :global(svg), .reached :global(svg) { color: #8a5d0c; fill: var(--brass) }
-.how { margin: 0.5rem 0 0; color: #3d524d }
+.how { margin: 0.5rem 0 0; color: var(--ink-soft) }
 
 .sizes { --row-background: transparent; min-height: 6rem; margin-top: 0.5rem; border: 0; background: none }
-.sizes :global(th) { background: #fbf6ea }
+.sizes :global(th) { background: var(--paper) }
 .sizes :global(td) { padding-block: 0.2rem }
 .pieces { font: 500 1.1rem var(--font-heading); white-space: nowrap; scroll-margin-top: 0.75rem }
 
 .standing { display: flex; align-items: center; gap: 0 0.6rem }
 .standing > :first-child { width: 11.5rem }
-.absent, small { color: #5d6a62; white-space: nowrap }
-.record { justify-content: space-between; background: #efe4d0; font-weight: 400 }
-.record:hover { background: #e2d3b7 }
+.absent, small { color: var(--ink-muted); white-space: nowrap }
+.record { justify-content: space-between; background: var(--sand); font-weight: 400 }
+.record:hover { background: var(--wet-sand) }
 .reached { background: #d5eedd }
 .reached:hover { background: #bde3ca }
 

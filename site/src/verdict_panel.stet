@@ -8,7 +8,7 @@ import ./rules/measure { Measure }
 import ./shingle { Shingle }
 import ./studio
 
-live is_sound = studio.verdict.sorts_everything()
+live sorts_everything = studio.verdict.sorts_everything()
 
 fn explanation() -> Text {
   tried = studio.verdict.tried.with_commas()
@@ -43,19 +43,24 @@ fn add_suggested_gate() {
 }
 
 pub view VerdictPanel() {
-  <aside class="verdict" class.sound={@is_sound} aria-label="Verdict" tabindex="-1">
+  <aside
+    class="verdict"
+    class.sorts-everything={@sorts_everything}
+    aria-label="Verdict"
+    tabindex="-1"
+  >
     <p class="eyebrow">"Your layout"</p>
     <div class="finding" role="status">
       <h2>
-        <Icon name={if @is_sound { icons.sparkles } else { icons.waves }}/>
-        if @is_sound { "It sorts every tune" } else { "The sea can defeat it" }
+        <Icon name={if @sorts_everything { icons.sparkles } else { icons.waves }}/>
+        if @sorts_everything { "It sorts every tune" } else { "The sea can defeat it" }
       </h2>
       <p>{explanation()}</p>
     </div>
     <Tally/>
-    if @is_sound { <Remarks/> }
+    if @sorts_everything { <Remarks/> }
     <Grains/>
-    if not @is_sound { <Remedies/> }
+    if not @sorts_everything { <Remedies/> }
     if not studio.idle_gates.is_empty() {
       <p class="idle-note">
         "Dashed gates never swap anything. You have {studio.idle_gates.size}."
@@ -119,7 +124,7 @@ view Grains() {
       }
     </svg>
     <figcaption>
-      "Each grain is one tune." if not @is_sound { " Pick a red one." }
+      "Each grain is one tune." if not @sorts_everything { " Pick a red one." }
     </figcaption>
   </figure>
 }
