@@ -1,6 +1,8 @@
 import test_tabs { css, open_tab, wait }
 import ./sound/speaker { Speaker }
-import ./visitor { SilentSpeaker, bar, gates, pick, use_column_menu }
+import ./visitor {
+  SilentSpeaker, bar, columns, finding, gates, outcome, peg, pick, tally, use_column_menu,
+}
 
 with test_tabs
 
@@ -14,6 +16,20 @@ test "the first screen shows a tune, and each bar that its gates make of it" {
   expect gates(tab, 5) == "BE DG" and gates(tab, 5, kind: ".swapping") == "BE"
   expect gates(tab, 4, kind: ".swapping") == "DF"
   expect bar(tab, 6) == "1 2 3 4 5 6 7 8"
+}
+
+test "README.md's example of mending a layout goes as it says" with Speaker = SilentSpeaker {} {
+  set_time_limit(120s)
+  tab = open_tab("/#cdab.abcd.acbd")
+  expect bar(tab, 0) == "3 4 1 2" and columns(tab) == ["AB CD", "AC BD"]
+  expect finding(tab).starts_with("The sea can defeat it: 4 of the 16 tunes")
+  expect bar(tab, 2) == "1 2 3 4"
+  tab.click("Play my tune")
+  wait(20s)
+  expect bar(tab, 0) == "1 4 1 4" and outcome(tab).ends_with("lane B rings higher than lane C.")
+  expect tab.texts(css("#column-3 > header")) == ["New"]
+  for name in ["B3", "C3"] { tab.click(peg(name)) }
+  expect finding(tab).starts_with("It sorts every tune") and tally(tab) == "5/3 against 5/3"
 }
 
 test "a gate is shown swapping only if the bar that reaches it is out of order" {
