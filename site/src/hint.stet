@@ -29,7 +29,8 @@ fn sentence_to_show() -> Text {
 
 fn describe_refusal(refusal: Refusal) -> Text {
   match refusal {
-    :lane_taken(lane) => "Lane {lane_name(lane)} already has a gate in this column, and may only use one."
+    :lane_taken(lane) =>
+      "Lane {lane_name(lane)} already has a gate in this column, and may only use one."
     :board_full => "The board is full, and no free peg would help. Remove a column to make room."
   }
 }
